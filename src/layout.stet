@@ -1,0 +1,92 @@
+// The cuts that have been marked on the cloth. A Layout can't hold cuts that break the rules,
+// however they were found.
+import ./geometry { Point, Triangle, are_apart }
+import ./length { Extent }
+import ./repeat { Repeat }
+import ./wedge { Wedge }
+
+pub const cuts_per_block = 6
+
+pub data Cloth { width: Extent, length: Extent, repeat: Repeat }
+
+pub fn Cloth.holds(self, cut: Triangle) -> Bool {
+  claim result == cut.corners().all(corner => 0 <= corner.x <= @width and 0 <= corner.y <= @length)
+
+  bounds = cut.bounds()
+  bounds.left >= 0 and bounds.top >= 0 and bounds.right <= @width and bounds.bottom <= @length
+}
+
+pub type Block { pub readonly wedge: Wedge, pub readonly cuts: List<Triangle> }
+  claim @cuts.size == 6
+  claim every cut in @cuts { is_slid_copy(cut, @wedge.cut) }
+
+// Every corner has moved by the same amount, so the cut isn't mirrored, turned or resized.
+pub spec fn is_slid_copy(cut: Triangle, original: Triangle) -> Bool {
+  across = cut.tip.x - original.tip.x
+  down = cut.tip.y - original.tip.y
+  cut.second.x == original.second.x + across
+    and cut.second.y == original.second.y + down
+    and cut.third.x == original.third.x + across
+    and cut.third.y == original.third.y + down
+}
+
+pub fn Block.new(wedge: Wedge, tips: [Point]) -> Block {
+  require tips.size == cuts_per_block
+  claim result.wedge == wedge
+
+  var cuts = List<Triangle>()
+  for tip in tips { cuts.push(wedge.cut.moved(tip)) }
+  Block { wedge, cuts }
+}
+
+pub type Layout { pub readonly cloth: Cloth, pub readonly blocks: List<Block> }
+  claim every block in @blocks {
+    every cut in block.cuts { @cloth.holds(cut) }
+  }
+
+  // A block's cuts all come from the same position in the repeat.
+  claim every block in @blocks {
+    every a in block.cuts {
+      every b in block.cuts {
+        @cloth.repeat.position(a.tip) == @cloth.repeat.position(b.tip)
+      }
+    }
+  }
+
+  // No two cuts overlap, whether they're for the same block or for different ones.
+  claim every block in @blocks {
+    every i, cut in block.cuts {
+      every j in 0..i { are_apart(cut, block.cuts[j]) }
+    }
+  }
+  claim every i, block in @blocks {
+    every j in 0..i {
+      every a in block.cuts {
+        every b in @blocks[j].cuts { are_apart(a, b) }
+      }
+    }
+  }
+
+pub fn Layout.new(cloth: Cloth) -> Layout { Layout { cloth, blocks: [] } }
+
+// Marks all of a block's cuts, or returns false and marks none if that would break a rule.
+pub fn Layout.add(edit self, block: Block) -> Bool {
+  claim @blocks == if result { old @blocks + [block] } else { old @blocks }
+  claim @cloth == old @cloth
+
+  repeat = @cloth.repeat
+  for i, cut in block.cuts {
+    if not @cloth.holds(cut) or not @is_uncut(cut) { return false }
+    if repeat.position(cut.tip) != repeat.position(block.cuts[0].tip) { return false }
+    if not block.cuts[..i].all(earlier => are_apart(cut, earlier)) { return false }
+  }
+
+  @blocks.push(block)
+  true
+}
+
+fn Layout.is_uncut(self, area: Triangle) -> Bool {
+  @blocks.all(block => block.cuts.all(cut => are_apart(area, cut)))
+}
+
+pub fn Layout.cuts(self) -> List<Triangle> { @blocks.flat_map(block => block.cuts) }
