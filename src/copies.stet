@@ -1,0 +1,83 @@
+// Searches the remaining cloth for the six copies of a wedge that a block needs.
+import ./geometry { Point, Triangle, are_apart }
+import ./layout { Block, Cloth, Layout, cuts_per_block }
+import ./length { Extent }
+import ./wedge { Wedge }
+
+// Returns a block whose tips are all at this position in the repeat, or none if six won't fit.
+// Cuts near the top are preferred, so that what's left of the cloth stays in one piece.
+pub fn find_block(layout: Layout, wedge: Wedge, position: Point) -> Block? {
+  cuts = try find_cuts(layout, wedge.cut, position)
+  Block(wedge, cuts.map(cut => cut.tip))
+}
+
+fn find_cuts(layout: Layout, shape: Triangle, position: Point) -> List<Triangle>? {
+  cloth = layout.cloth
+  top_row = top_row_of_copies(cloth, shape, position)
+  if top_row.is_empty() { return none }
+
+  reach = shape.bounds()
+  marked = layout.cuts()
+  height = cloth.repeat.height
+  var free = List<Triangle>(), chosen = List<Triangle>()
+  for top in 0..=cloth.length by spacing(height, reach.bottom - reach.top) {
+    nearby = marked.filter(cut => {
+      cut.bounds().bottom > top + reach.top and cut.bounds().top < top + height + reach.bottom
+    })
+
+    for first in top_row {
+      cut = first.moved(Point { x: 0, y: top })
+      if not cloth.holds(cut) or not is_clear_of(cut, nearby) { continue }
+      free.push(cut)
+      if is_clear_of(cut, chosen) { chosen.push(cut) }
+      if chosen.size == cuts_per_block { return chosen }
+    }
+  }
+
+  // Copies overlap each other if they're larger than the repeat, and then taking each one that
+  // fits can miss a set of six.
+  choose_apart(free, cuts_per_block)
+}
+
+// Returns the highest copy in each column of repeats that has room for one between the edges.
+fn top_row_of_copies(cloth: Cloth, shape: Triangle, position: Point) -> List<Triangle> {
+  repeat = cloth.repeat
+  reach = shape.bounds()
+  var copies = List<Triangle>()
+  for x in position.x..=cloth.width - reach.right by spacing(
+    repeat.width,
+    reach.right - reach.left,
+  ) {
+    y = (position.y + x / repeat.width * repeat.drop) % repeat.height
+    if x + reach.left >= 0 { copies.push(shape.moved(Point { x, y })) }
+  }
+
+  copies
+}
+
+// Returns how far apart to try copies. That's every repeat, unless the print is so fine that a cut
+// spans 16 or more, and would overlap too many of its own copies to search among.
+fn spacing(repeat_size: Extent, cut_size: Int) -> Int {
+  max(cut_size / (8 * repeat_size), 1) * repeat_size
+}
+
+fn is_clear_of(cut: Triangle, others: [Triangle]) -> Bool {
+  others.all(other => are_apart(cut, other))
+}
+
+// Returns the earliest `count` of the cuts that don't overlap, or none if there's no such set.
+fn choose_apart(cuts: [Triangle], count: Size) -> List<Triangle>? {
+  if count == 0 { return List<Triangle>() }
+
+  var dead_ends = List<Triangle>()
+  for index, first in cuts {
+    rest = cuts[index + 1..].filter(cut => are_apart(first, cut))
+
+    // If an earlier choice left all of these free and still failed, this one would fail too.
+    if dead_ends.any(earlier => is_clear_of(earlier, rest)) { continue }
+    if choose_apart(rest, count - 1) is some(others) { return [first] + others }
+    dead_ends.push(first)
+  }
+
+  none
+}

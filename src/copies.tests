@@ -1,0 +1,89 @@
+import random
+import ./length { inch }
+import ./repeat { Repeat }
+import ./wedge { Template }
+
+const small = Wedge(Template { side: 2 * inch, seam: inch / 4 }, 0)
+
+fn at(x: Int, y: Int) -> Point { Point { x: x * inch, y: y * inch } }
+
+fn layout_of(length: Extent, drop: Int = 0) -> Layout {
+  repeat = Repeat { width: 6 * inch, height: 6 * inch, drop }
+  Layout(Cloth { width: 18 * inch, length, repeat })
+}
+
+fn tips(block: Block?) -> List<Point>? { (try block).cuts.map(cut => cut.tip) }
+
+test "the six copies nearest the top are taken" {
+  expect tips(find_block(layout_of(36 * inch), small, at(2, 1)))
+    == [at(2, 1), at(8, 1), at(14, 1), at(2, 7), at(8, 7), at(14, 7)]
+}
+
+test "copies follow a half drop" {
+  expect tips(find_block(layout_of(36 * inch, drop: 3 * inch), small, at(2, 4)))
+    == [at(2, 4), at(8, 1), at(14, 4), at(2, 10), at(8, 7), at(14, 10)]
+}
+
+test "a block needs cloth up to the last thread of its seam allowance" {
+  needed = 7 * inch + small.cut.bounds().bottom
+  expect find_block(layout_of(needed), small, at(2, 1)) is not none
+  expect find_block(layout_of(needed - 1), small, at(2, 1)) is none
+}
+
+test "the first copy is passed over if it's in the way of two others" {
+  cuts = [at(2, 0), at(0, 0), at(4, 0)].map(tip => small.cut.moved(tip))
+  expect choose_apart(cuts, 2) == [cuts[1], cuts[2]]
+  expect choose_apart(cuts, 3) is none
+}
+
+// The model tries a tip at every whole inch of the cloth, and then every set of those that fit.
+fn model_free_cuts(layout: Layout, wedge: Wedge, position: Point) -> List<Triangle> {
+  var free = List<Triangle>()
+  for y in 0..=layout.cloth.length by inch {
+    for x in 0..=layout.cloth.width by inch {
+      if layout.cloth.repeat.position(Point { x, y }) != position { continue }
+      cut = wedge.cut.moved(Point { x, y })
+      if layout.cloth.holds(cut) and layout.cuts().all(other => are_apart(cut, other)) {
+        free.push(cut)
+      }
+    }
+  }
+
+  free
+}
+
+fn model_can_supply(cuts: [Triangle], count: Int) -> Bool {
+  if count == 0 { return true }
+  if cuts.size < count { return false }
+  model_can_supply(cuts[1..].filter(cut => are_apart(cut, cuts[0])), count - 1)
+    or model_can_supply(cuts[1..], count)
+}
+
+test "a block is found exactly when the remaining cloth can supply six" (seed: u32) {
+  var rng = random.new(seed)
+  height = rng.between(2, 7)
+  repeat = Repeat {
+    width: rng.between(2, 7) * inch,
+    height: height * inch,
+    drop: rng.below(height) * inch,
+  }
+
+  cloth = Cloth { width: rng.between(8, 22) * inch, length: rng.between(8, 22) * inch, repeat }
+  var layout = Layout(cloth)
+  for _ in 0..8 {
+    wedge = Wedge(Template { side: rng.between(inch, 5 * inch), seam: inch / 4 }, rng.below(360))
+    position = at(rng.below(repeat.width / inch), rng.below(height))
+    found = find_block(layout, wedge, position)
+    expect (found is not none) == model_can_supply(model_free_cuts(layout, wedge, position), 6)
+    if found is some(block) {
+      expect block.cuts.all(cut => repeat.position(cut.tip) == position)
+      expect layout.add(block)
+    }
+  }
+}
+
+test "the finest repeat is searched quickly, whether or not six fit" {
+  (width, fits) = each((42 * inch, true), (8 * inch, false))
+  cloth = Cloth { width, length: 6 * inch, repeat: Repeat { width: 1, height: 1 } }
+  expect (find_block(Layout(cloth), small, geometry.origin) is not none) == fits
+}
