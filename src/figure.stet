@@ -1,0 +1,104 @@
+// The figures that a print is drawn with, measured in inches. Angles are degrees clockwise.
+import math { pi }
+import vectors { Vec2, vec2 }
+
+pub type Inches = Vec2<F64>
+pub type Outline = List<Inches> where it.size >= 2
+
+pub type Figure =
+  | ellipse(center: Inches, radii: Inches, angle: F64)
+  | polygon(Outline)
+  | line(Outline, width: F64)  // Its ends and bends are round.
+
+pub data Area { low: Inches, high: Inches }
+
+pub fn Area.covers(self, point: Inches) -> Bool {
+  @low.x <= point.x <= @high.x and @low.y <= point.y <= @high.y
+}
+
+fn turned(point: Inches, angle: F64) -> Inches {
+  point.rotate(vec2(angle.to_radians().cos(), angle.to_radians().sin()))
+}
+
+pub fn rectangle(center: Inches, size: Inches, angle: F64) -> Figure {
+  corners = [vec2(-0.5, -0.5), vec2(0.5, -0.5), vec2(0.5, 0.5), vec2(-0.5, 0.5)]
+  :polygon(corners.map(corner => center + turned(corner.times(size), angle)))
+}
+
+// Before it's turned, a leaf is pointed at its left and right.
+pub fn leaf(center: Inches, size: Inches, angle: F64) -> Figure {
+  :polygon(List.filled_by(32, step => {
+    phase = F64(step) * pi / 16.0
+    center + turned(vec2(phase.cos(), phase.sin() * phase.sin().abs()).times(size) / 2.0, angle)
+  }))
+}
+
+// Before it's turned, a star has a point at the top.
+pub fn star(center: Inches, radius: F64, points: Size, angle: F64) -> Figure {
+  :polygon(List.filled_by(2 * points, step => {
+    reach = if step % 2 == 0 { radius } else { 0.45 * radius }
+    center + turned(vec2(0.0, -reach), angle + 180.0 * F64(step) / F64(points))
+  }))
+}
+
+// Returns a flower's petals. Before it's turned, one is at the top.
+pub fn flower(center: Inches, radius: F64, petals: Size, angle: F64) -> List<Figure> {
+  radii = vec2(radius * min(0.3, 1.5 / F64(petals)), radius / 2.0)
+  List.filled_by(petals, petal => {
+    heading = angle + 360.0 * F64(petal) / F64(petals)
+    Figure.ellipse(center + turned(vec2(0.0, -radii.y), heading), radii, heading)
+  })
+}
+
+// Returns an area that holds the whole figure.
+pub fn Figure.area(self) -> Area {
+  match self {
+    :ellipse(center, radii, _) => area_around([center], max(radii.x, radii.y))
+    :polygon(corners) => area_around(corners, 0.0)
+    :line(points, width) => area_around(points, width / 2.0)
+  }
+}
+
+fn area_around(points: [Inches], margin: F64) -> Area {
+  var low = points[0], high = points[0]
+  for point in points {
+    low = low.min(point)
+    high = high.max(point)
+  }
+
+  Area { low: low - vec2(margin, margin), high: high + vec2(margin, margin) }
+}
+
+pub fn Figure.covers(self, point: Inches) -> Bool {
+  match self {
+    :ellipse(center, radii, angle) => turned(point - center, -angle).over(radii).length() <= 1.0
+    :polygon(corners) => winding_number(corners, point) != 0
+    :line(points, width) => distance_to_line(points, point) <= width / 2.0
+  }
+}
+
+// Counts the times that a polygon goes around a point, which is how SVG fills one.
+fn winding_number(corners: Outline, point: Inches) -> Int {
+  var count = 0, from = corners[corners.size - 1]
+  for to in corners {
+    side = (to - from).cross(point - from)
+    if from.y <= point.y < to.y and side > 0.0 { count += 1 }
+    if to.y <= point.y < from.y and side < 0.0 { count -= 1 }
+    from = to
+  }
+
+  count
+}
+
+fn distance_to_line(points: Outline, point: Inches) -> F64 {
+  var nearest = (point - points[0]).length()
+  for index in 1..points.size {
+    segment = points[index] - points[index - 1]
+    if segment.length_squared() == 0.0 { continue }
+    offset = point - points[index - 1]
+    along = (offset.dot(segment) / segment.length_squared()).clamp(0.0, 1.0)
+    nearest = min(nearest, (offset - segment * along).length())
+  }
+
+  nearest
+}
