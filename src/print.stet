@@ -1,0 +1,63 @@
+// A fabric's print: colored shapes on a ground, repeated without end.
+import colors { Color }
+import vectors { vec2 }
+import ./figure { Area, Figure, Inches }
+import ./geometry { Point }
+import ./length { to_inches }
+import ./repeat { Repeat }
+
+pub data Shape { figure: Figure, color: Color }
+
+// One repetition of a shape. `shape` is its index in the print, and `area` is where it lands.
+pub data Stamp { shape: Size, offset: Inches, area: Area }
+
+pub type Print {
+  pub readonly repeat: Repeat,
+  pub readonly ground: Color,
+  pub readonly shapes: List<Shape>,  // Later shapes cover earlier ones.
+  first_repeat: List<Stamp>,
+}
+
+pub fn Print.new(repeat: Repeat, ground: Color, take shapes: List<Shape>) -> Print {
+  var print = Print { repeat, ground, shapes, first_repeat: [] }
+  print.first_repeat = print.stamps_in_first_column(repeat.height)
+  print
+}
+
+// Returns every stamp that reaches into the top `depth` of the first column of repeats, in the
+// order that they're printed. That includes those which spill over from other repeats.
+pub fn Print.stamps_in_first_column(self, depth: Int) -> List<Stamp> {
+  (width, height) = (to_inches(@repeat.width), to_inches(@repeat.height))
+  var stamps = List<Stamp>()
+  for index, shape in @shapes {
+    Area { low, high } = shape.figure.area()
+    for column in steps_to(-high.x, width)..steps_to(width - low.x, width) {
+      drop = F64(column) * to_inches(@repeat.drop)
+      last = to_inches(depth) - low.y - drop
+      for row in steps_to(-high.y - drop, height)..steps_to(last, height) {
+        offset = vec2(F64(column) * width, F64(row) * height + drop)
+        area = Area { low: low + offset, high: high + offset }
+        stamps.push(Stamp { shape: index, offset, area })
+      }
+    }
+  }
+
+  stamps
+}
+
+// Returns the fewest steps that go at least this far.
+fn steps_to(distance: F64, step: F64) -> Int {
+  (distance / step).ceil().to_int() else panic("a print's measurements are in range")
+}
+
+pub fn Print.color_at(self, point: Point) -> Color {
+  position = @repeat.position(point)
+  spot = vec2(to_inches(position.x), to_inches(position.y))
+  for stamp in reverse @first_repeat {
+    if stamp.area.covers(spot) and @shapes[stamp.shape].figure.covers(spot - stamp.offset) {
+      return @shapes[stamp.shape].color
+    }
+  }
+
+  @ground
+}
