@@ -1,0 +1,99 @@
+// Samples rosettes, and cuts the best of them one at a time until there are enough.
+import random
+import ./copies
+import ./geometry { Point }
+import ./layout { Cloth, Layout }
+import ./length { Extent }
+import ./print { Print }
+import ./rosette { Rosette }
+import ./wedge { Template, Wedge }
+
+pub type Count = Int where it >= 1
+pub type AngleStep = Int where 1 <= it <= 360
+
+// The samples are all held in memory at once.
+pub type SampleCount = Int where 1 <= it <= 1_000_000
+
+// Tips are placed on eighths of an inch in the repeat, so that a ruler can find them.
+const position_step = length.inch / 8
+
+// A rosette that differs less than this from an earlier block would pass for that block.
+const min_novelty = 0.02
+
+pub data Request {
+  width: Extent,
+  length: Extent,
+  template: Template,
+  blocks: Count,
+  samples: SampleCount,
+  angle_step: AngleStep,
+  seed: Int,
+}
+
+// Novelty is how much a rosette differs from the most similar of the blocks before it.
+pub data Scores { contrast: F64, variety: F64, novelty: F64 }
+
+fn Scores.merit(self) -> F64 { @contrast * @variety * @novelty }
+
+pub data Plan {
+  layout: Layout,
+  template: Template,
+  scores: List<Scores>,  // There's one for each of the layout's blocks.
+  dropped: Size,  // How many rosettes the remaining cloth couldn't supply when their turn came.
+} where scores.size == layout.blocks.size
+
+data Candidate { wedge: Wedge, position: Point, rosette: Rosette, novelty: F64 = 1.0 }
+
+fn Candidate.scores(self) -> Scores {
+  Scores { contrast: @rosette.contrast, variety: @rosette.variety, novelty: @novelty }
+}
+
+pub fn make(print: Print, request: Request) -> Plan {
+  var layout = Layout(Cloth { width: request.width, length: request.length, repeat: print.repeat })
+  var scores = List<Scores>(), dropped = 0
+  var waiting = sample(print, request)
+  put_best_last(edit waiting)
+  while layout.blocks.size < request.blocks {
+    best = waiting.pop() else break
+    block = copies.find_block(layout, best.wedge, best.position) else {
+      dropped += 1
+      continue
+    }
+
+    if not layout.add(block) { panic("the search found cuts that break the layout's rules") }
+    scores.push(best.scores())
+    discount_likeness(edit waiting, best.rosette)
+    put_best_last(edit waiting)
+  }
+
+  Plan { layout, template: request.template, scores, dropped }
+}
+
+fn sample(print: Print, request: Request) -> List<Candidate> {
+  var rng = random.new(request.seed)
+  List.filled_by(request.samples, _ => {
+    wedge = Wedge(request.template, multiple_below(edit rng, request.angle_step, 360))
+    position = Point {
+      x: multiple_below(edit rng, position_step, print.repeat.width),
+      y: multiple_below(edit rng, position_step, print.repeat.height),
+    }
+
+    Candidate { wedge, position, rosette: Rosette(print, wedge.finished.moved(position)) }
+  })
+}
+
+fn multiple_below(edit rng: random.Rng, step: Int, limit: Int) -> Int {
+  rng.below(limit.ceil_div(step)) * step
+}
+
+fn put_best_last(edit candidates: List<Candidate>) {
+  candidates.sort_by(candidate => candidate.scores().merit())
+}
+
+fn discount_likeness(edit candidates: List<Candidate>, chosen: Rosette) {
+  for edit candidate in candidates {
+    candidate.novelty = min(candidate.novelty, candidate.rosette.difference(chosen))
+  }
+
+  candidates.retain(candidate => candidate.novelty >= min_novelty)
+}

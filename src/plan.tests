@@ -1,0 +1,107 @@
+import vectors { Vec2, vec2 }
+import ./geometry { Triangle }
+import ./length { inch, yard }
+import ./print_file
+
+const night_garden: Str = embed "../prints/night-garden.print"
+
+const usual = Request {
+  width: 42 * inch,
+  length: 2 * yard,
+  template: Template { side: 4 * inch, seam: inch / 4 },
+  blocks: 4,
+  samples: 60,
+  angle_step: 5,
+  seed: 1,
+}
+
+test "with cloth to spare, each block is the best sample, given those before it" {
+  print = print_file.parse(night_garden)
+  plan = make(print, Request { ..usual, length: 10 * yard })
+  expect plan.layout.blocks.size == 4 and plan.dropped == 0
+
+  samples = sample(print, usual).map(candidate => candidate.rosette)
+  var earlier = List<Rosette>()
+  for index, block in plan.layout.blocks {
+    sewn = Rosette(print, block.wedge.finished.moved(block.cuts[5].tip))
+    expect plan.scores[index] == scores_after(earlier, sewn)
+    expect samples.all(other => scores_after(earlier, other).merit() <= plan.scores[index].merit())
+    earlier.push(sewn)
+  }
+}
+
+fn scores_after(earlier: [Rosette], rosette: Rosette) -> Scores {
+  novelty = earlier.map(other => other.difference(rosette)).min() else 1.0
+  Scores { contrast: rosette.contrast, variety: rosette.variety, novelty }
+}
+
+test "a rosette that the cloth can't supply is dropped, and later ones are still tried" {
+  plan = make(print_file.parse(night_garden), Request { ..usual, length: 27 * inch, blocks: 3 })
+  expect plan.layout.blocks.size == 3 and plan.dropped > 0
+}
+
+test "five repeats can't supply any rosette" {
+  plan =
+    make(print_file.parse(night_garden), Request { ..usual, width: 12 * inch, length: 60 * inch })
+  expect plan.layout.blocks.is_empty() and plan.dropped == usual.samples
+}
+
+test "plain cloth makes one block, since any other would look the same" {
+  expect make(print_file.parse("repeat 6x6"), usual).layout.blocks.size == 1
+}
+
+test "angles are multiples of the step, all the way around" {
+  samples = sample(print_file.parse("repeat 6x6"), Request { ..usual, angle_step: 100 })
+  expect Set.of(samples.map(each => Int(each.wedge.angle))) == Set.of([0, 100, 200, 300])
+}
+
+fn outline(cut: Triangle) -> List<Vec2<F64>> {
+  cut.corners().map(corner => vec2(length.to_inches(corner.x), length.to_inches(corner.y)))
+}
+
+// Trims one cut to each edge of the other and measures what's left, without the program's own test.
+fn shared_area(a: Triangle, b: Triangle) -> F64 {
+  var piece = outline(a)
+  blade = outline(b)
+  for side in 0..3 {
+    edge = blade[(side + 1) % 3] - blade[side]
+    var kept = List<Vec2<F64>>()
+    for index, from in piece {
+      to = piece[(index + 1) % piece.size]
+      (start, end) = (edge.cross(from - blade[side]), edge.cross(to - blade[side]))
+      if start > 0.0 { kept.push(from) }
+      if (start > 0.0) != (end > 0.0) { kept.push(from.mix(to, start / (start - end))) }
+    }
+
+    piece = kept
+  }
+
+  var area = 0.0
+  for index, corner in piece { area += corner.cross(piece[(index + 1) % piece.size]) / 2.0 }
+  area
+}
+
+test "on any cloth, a block's cuts match, and no two share any area" (seed: u32) {
+  var rng = random.new(seed)
+  height = rng.between(1, 9)
+  print = print_file.parse("""
+    repeat {rng.between(8, 72)}/8x{height} drop {rng.below(3 * height)}/3
+    circle red at 0,0 radius 0.4
+    leaf navy at 2,2 size 3x1/2 turn 30
+    """)
+
+  template = Template { side: rng.between(inch, 5 * inch), seam: rng.below(inch / 2) }
+  request = Request { ..usual, length: rng.between(yard, 2 * yard), template, samples: 8, seed }
+  layout = make(print, Request { ..request, blocks: 8 }).layout
+  expect not layout.blocks.is_empty()
+
+  for block in layout.blocks {
+    offset = Point { x: rng.between(-inch, inch), y: rng.between(-inch, inch) }
+    expect Set.of(block.cuts.map(cut => print.color_at(cut.third.moved(offset)))).size == 1
+  }
+
+  cuts = layout.cuts()
+  for i, a in cuts {
+    for j in 0..=i { expect (shared_area(a, cuts[j]) > 1e-9) == (i == j) }
+  }
+}
