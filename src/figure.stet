@@ -2,31 +2,31 @@
 import math { pi }
 import vectors { Vec2, vec2 }
 
-pub type Inches = Vec2<F64>
-pub type Outline = List<Inches> where it.size >= 2
+pub type Vector = Vec2<F64>
+pub type Outline = List<Vector> where it.size >= 2
 
 pub type Figure =
-  | ellipse(center: Inches, radii: Inches, angle: F64)
+  | ellipse(center: Vector, radii: Vector, angle: F64)
   | polygon(Outline)
   | line(Outline, width: F64)  // Its ends and bends are round.
 
-pub data Area { low: Inches, high: Inches }
+pub data Area { low: Vector, high: Vector }
 
-pub fn Area.covers(self, point: Inches) -> Bool {
+pub fn Area.covers(self, point: Vector) -> Bool {
   @low.x <= point.x <= @high.x and @low.y <= point.y <= @high.y
 }
 
-fn turned(point: Inches, angle: F64) -> Inches {
+fn turned(point: Vector, angle: F64) -> Vector {
   point.rotate(vec2(angle.to_radians().cos(), angle.to_radians().sin()))
 }
 
-pub fn rectangle(center: Inches, size: Inches, angle: F64) -> Figure {
+pub fn rectangle(center: Vector, size: Vector, angle: F64) -> Figure {
   corners = [vec2(-0.5, -0.5), vec2(0.5, -0.5), vec2(0.5, 0.5), vec2(-0.5, 0.5)]
   :polygon(corners.map(corner => center + turned(corner.times(size), angle)))
 }
 
 // Before it's turned, a leaf is pointed at its left and right.
-pub fn leaf(center: Inches, size: Inches, angle: F64) -> Figure {
+pub fn leaf(center: Vector, size: Vector, angle: F64) -> Figure {
   :polygon(List.filled_by(32, step => {
     phase = F64(step) * pi / 16.0
     center + turned(vec2(phase.cos(), phase.sin() * phase.sin().abs()).times(size) / 2.0, angle)
@@ -34,7 +34,7 @@ pub fn leaf(center: Inches, size: Inches, angle: F64) -> Figure {
 }
 
 // Before it's turned, a star has a point at the top.
-pub fn star(center: Inches, radius: F64, points: Size, angle: F64) -> Figure {
+pub fn star(center: Vector, radius: F64, points: Size, angle: F64) -> Figure {
   :polygon(List.filled_by(2 * points, step => {
     reach = if step % 2 == 0 { radius } else { 0.45 * radius }
     center + turned(vec2(0.0, -reach), angle + 180.0 * F64(step) / F64(points))
@@ -42,7 +42,7 @@ pub fn star(center: Inches, radius: F64, points: Size, angle: F64) -> Figure {
 }
 
 // Returns a flower's petals. Before it's turned, one is at the top.
-pub fn flower(center: Inches, radius: F64, petals: Size, angle: F64) -> List<Figure> {
+pub fn flower(center: Vector, radius: F64, petals: Size, angle: F64) -> List<Figure> {
   radii = vec2(radius * min(0.3, 1.5 / F64(petals)), radius / 2.0)
   List.filled_by(petals, petal => {
     heading = angle + 360.0 * F64(petal) / F64(petals)
@@ -59,7 +59,7 @@ pub fn Figure.area(self) -> Area {
   }
 }
 
-fn area_around(points: [Inches], margin: F64) -> Area {
+fn area_around(points: [Vector], margin: F64) -> Area {
   var low = points[0], high = points[0]
   for point in points {
     low = low.min(point)
@@ -69,7 +69,7 @@ fn area_around(points: [Inches], margin: F64) -> Area {
   Area { low: low - vec2(margin, margin), high: high + vec2(margin, margin) }
 }
 
-pub fn Figure.covers(self, point: Inches) -> Bool {
+pub fn Figure.covers(self, point: Vector) -> Bool {
   match self {
     :ellipse(center, radii, angle) => turned(point - center, -angle).over(radii).length() <= 1.0
     :polygon(corners) => winding_number(corners, point) != 0
@@ -78,7 +78,7 @@ pub fn Figure.covers(self, point: Inches) -> Bool {
 }
 
 // Counts the times that a polygon goes around a point, which is how SVG fills one.
-fn winding_number(corners: Outline, point: Inches) -> Int {
+fn winding_number(corners: Outline, point: Vector) -> Int {
   var count = 0, from = corners[corners.size - 1]
   for to in corners {
     side = (to - from).cross(point - from)
@@ -90,7 +90,7 @@ fn winding_number(corners: Outline, point: Inches) -> Int {
   count
 }
 
-fn distance_to_line(points: Outline, point: Inches) -> F64 {
+fn distance_to_line(points: Outline, point: Vector) -> F64 {
   var nearest = (point - points[0]).length()
   for index in 1..points.size {
     segment = points[index] - points[index - 1]

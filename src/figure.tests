@@ -1,4 +1,4 @@
-const middle: Inches = vec2(5.0, 5.0)
+const middle: Vector = vec2(5.0, 5.0)
 
 test "ellipses, rectangles and leaves turn clockwise" {
   figure = each(

@@ -49,3 +49,28 @@ pub fn format_number(number: F64, places: Int) -> Text {
 
 // Writes a length in inches, to the three places that an eighth needs.
 pub fn format(length: Int) -> Text { format_number(to_inches(length), 3) }
+
+// Inches and Yards are lengths that are read and shown in their own unit, as an option is.
+pub data Inches { length: Length }
+
+pub Inches is Shown {
+  fn text(self) -> Text { format_number(to_inches(@length), 4) }
+}
+
+pub Inches is FromText {
+  misfit = "must be from 0 to 9000 inches, such as 4, 0.25 or 3-1/2"
+
+  fn read(text: Str) -> Inches? { Inches { length: try parse(text, inch) } }
+}
+
+pub data Yards { length: Length }
+
+pub Yards is Shown {
+  fn text(self) -> Text { format_number(F64(@length) / F64(yard), 6) }
+}
+
+pub Yards is FromText {
+  misfit = "must be from 0 to 250 yards, such as 2, 0.75 or 1-1/2"
+
+  fn read(text: Str) -> Yards? { Yards { length: try parse(text, yard) } }
+}

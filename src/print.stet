@@ -1,7 +1,7 @@
 // A fabric's print: colored shapes on a ground, repeated without end.
 import colors { Color }
 import vectors { vec2 }
-import ./figure { Area, Figure, Inches }
+import ./figure { Area, Figure, Vector }
 import ./geometry { Point }
 import ./length { to_inches }
 import ./repeat { Repeat }
@@ -9,7 +9,7 @@ import ./repeat { Repeat }
 pub data Shape { figure: Figure, color: Color }
 
 // One repetition of a shape. `shape` is its index in the print, and `area` is where it lands.
-pub data Stamp { shape: Size, offset: Inches, area: Area }
+pub data Stamp { shape: Size, offset: Vector, area: Area }
 
 pub type Print {
   pub readonly repeat: Repeat,

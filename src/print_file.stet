@@ -1,7 +1,7 @@
 // Reads the text in which a quilter describes her print. README.md gives the format.
 import colors { Color }
 import vectors { vec2 }
-import ./figure { Figure, Inches }
+import ./figure { Figure, Vector }
 import ./length { Extent, inch, to_inches }
 import ./print { Print, Shape }
 import ./repeat { Repeat }
@@ -160,12 +160,12 @@ fn parse_extents(word: Str) -> (Extent, Extent) {
   (parse_extent(width), parse_extent(height))
 }
 
-fn parse_size(word: Str) -> Inches {
+fn parse_size(word: Str) -> Vector {
   (width, height) = parse_extents(word)
   vec2(to_inches(width), to_inches(height))
 }
 
-fn parse_point(word: Str) -> Inches {
+fn parse_point(word: Str) -> Vector {
   numbers = word.split(',').map(part => number_within(part, to_inches(length.longest)))
   [some(x), some(y)] = numbers else fail Problem.invalid(:point, word)
   vec2(x, y)
