@@ -2,16 +2,19 @@
 import cli
 import io
 import system
+import ./gallery
 import ./length { Inches, Yards, inch }
-import ./plan { AngleStep, Count, Request, SampleCount }
+import ./plan { AngleStep, Count, Plan, Request, SampleCount }
 import ./print { Print }
 import ./print_file
 import ./report
 import ./wedge { Template }
 
-// Finds where to cut kaleidoscope blocks from the fabric that PRINT describes.
+// Finds where to cut kaleidoscope blocks from the fabric that PRINT describes, and saves
+// pictures of them in FOLDER.
 data Options {
   print: cli.File,
+  folder: cli.File,
   yards: Yards,                                  // the cloth's length
   size: Inches,                                  // the side of a finished triangle
   width: Inches = Inches { length: 42 * inch },  // the cloth's width, inside its selvages
@@ -27,6 +30,7 @@ data Options {
 
 Options is cli.Cli {
   print as "PRINT"
+  folder as "FOLDER"
   yards as "--yards YARDS"
   size as "--size INCHES"
   width as "--width INCHES"
@@ -55,13 +59,19 @@ fn read_print(file: cli.File) -> Print {
   }
 }
 
+fn write_plan(folder: Path, print: Print, chosen: Plan) {
+  io.make_folders(folder)
+  io.save("{folder}/gallery.svg", gallery.draw(print, chosen))
+  io.write_stdout(report.cutting_list(chosen))
+}
+
 fn run(options: Options) {
   print = read_print(options.print)
   chosen = plan.make(print, options.request())
   count = chosen.layout.blocks.size
   if count == 0 { fail Failure.nothing_fits }
 
-  io.write_stdout(report.cutting_list(chosen)) catch e { fail Failure.write_failed("{e}") }
+  write_plan(options.folder.path(), print, chosen) catch e { fail Failure.write_failed("{e}") }
   if count < options.blocks {
     Log.line("kaleidoscope: only {count} of {options.blocks} blocks fit and look different")
   }

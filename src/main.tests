@@ -1,4 +1,4 @@
-import server/scenarios { CommandResult, run_command }
+import server/scenarios { CommandResult, read_file, run_command }
 
 const folk_stripe: Str = embed "../prints/folk-stripe.print"
 
@@ -14,29 +14,30 @@ fn refused(exit_code: u8, message: Str) -> CommandResult {
 // The cut is 1.867 inches wide, so it fits at the 8th repeat and at every 15th after that.
 test "the cutting list gives every corner, and a shortfall is mentioned" with scenarios {
   with_prints(() => {
-    expect run_command("plain --yards 1/4 --size 1 --angle-step 360 --samples 5") == CommandResult {
-      stdout: """
-        1 block (6 cuts) from 42 in by 9 in of cloth.
-        Cut triangles 1.617 in tall. With 0.25 in seams, their sides finish at 1 in.
-        Corners are inches across,down from the cloth's top left. The tip comes first.
+    expect run_command("plain out --yards 1/4 --size 1 --angle-step 360 --samples 5")
+      == CommandResult {
+        stdout: """
+          1 block (6 cuts) from 42 in by 9 in of cloth.
+          Cut triangles 1.617 in tall. With 0.25 in seams, their sides finish at 1 in.
+          Corners are inches across,down from the cloth's top left. The tip comes first.
 
-        Block 1, turned 0°: contrast 0, variety 0, novelty 100
-                      1,0     1.933,1.617     0.067,1.617
-                  2.875,0     3.808,1.617     1.942,1.617
-                   4.75,0     5.683,1.617     3.817,1.617
-                  6.625,0     7.558,1.617     5.692,1.617
-                    8.5,0     9.433,1.617     7.567,1.617
-                 10.375,0    11.308,1.617     9.442,1.617
+          Block 1, turned 0°: contrast 0, variety 0, novelty 100
+                        1,0     1.933,1.617     0.067,1.617
+                    2.875,0     3.808,1.617     1.942,1.617
+                     4.75,0     5.683,1.617     3.817,1.617
+                    6.625,0     7.558,1.617     5.692,1.617
+                      8.5,0     9.433,1.617     7.567,1.617
+                   10.375,0    11.308,1.617     9.442,1.617
 
-        """,
-      stderr: "kaleidoscope: only 1 of 12 blocks fit and look different\n",
-    }
+          """,
+        stderr: "kaleidoscope: only 1 of 12 blocks fit and look different\n",
+      }
   })
 }
 
 test "a seed repeats its plan, and another seed gives another" with scenarios {
   with_prints(() => {
-    command = "stripe --yards 1/2 --size 4 --samples 30"
+    command = "stripe out --yards 1/2 --size 4 --samples 30"
     first = run_command(command)
     expect first.exit_code == 0 and first.stdout.contains("rosettes for lack of cloth")
     expect run_command("{command} --seed 1") == first
@@ -44,21 +45,36 @@ test "a seed repeats its plan, and another seed gives another" with scenarios {
   })
 }
 
-test "too little cloth is an error" with scenarios {
+test "too little cloth is an error, and nothing is saved" with scenarios {
   with_prints(() => {
-    expect run_command("stripe --yards 1/8 --size 4 --samples 30")
+    expect run_command("stripe out --yards 1/8 --size 4 --samples 30")
       == refused(1, "no rosette fits six times: try more yards or a smaller size")
+    expect read_file("out/gallery.svg") is none
   })
 }
 
 test "mistakes in the print and the options are explained" with scenarios {
   (command, message) = each(
-    ("typo --yards 1 --size 4", "typo:2: 'rde' isn't an opaque color, such as navy or #1b2a49"),
-    ("gone --yards 1 --size 4", `"gone": no such file or folder`),
-    ("plain --yards 0 --size 4", "--yards must be more than 0 (see --help)"),
-    ("plain --yards 1 --size 1/8", "--size must be at least 1/4 (see --help)"),
-    ("plain --yards 1 --size 4 --width 0", "--width must be more than 0 (see --help)"),
+    ("typo out --yards 1 --size 4", "typo:2: 'rde' isn't an opaque color, such as navy or #1b2a49"),
+    ("gone out --yards 1 --size 4", `"gone": no such file or folder`),
+    ("plain out --yards 0 --size 4", "--yards must be more than 0 (see --help)"),
+    ("plain out --yards 1 --size 1/8", "--size must be at least 1/4 (see --help)"),
+    ("plain out --yards 1 --size 4 --width 0", "--width must be more than 0 (see --help)"),
   )
 
   with_prints(() => { expect run_command(command) == refused(2, message) })
+}
+
+test "the pictures are saved in a new folder" with scenarios {
+  with_prints(() => {
+    expect run_command("stripe out --yards 1 --size 3 --samples 30 --blocks 2").exit_code == 0
+    expect read_file("out/gallery.svg") is some(saved) and saved.count(`class="piece"`) == 12
+  })
+}
+
+test "no list is printed if the pictures can't be saved" with scenarios {
+  with_prints(() => {
+    result = run_command("stripe plain --yards 1 --size 3 --samples 30")
+    expect result.exit_code == 3 and result.stdout == ""
+  })
 }
