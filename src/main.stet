@@ -2,6 +2,7 @@
 import cli
 import io
 import system
+import ./cutting_map
 import ./gallery
 import ./length { Inches, Yards, inch }
 import ./plan { AngleStep, Count, Plan, Request, SampleCount }
@@ -11,7 +12,7 @@ import ./report
 import ./wedge { Template }
 
 // Finds where to cut kaleidoscope blocks from the fabric that PRINT describes, and saves
-// pictures of them in FOLDER.
+// gallery.svg and cutting-map.svg in FOLDER.
 data Options {
   print: cli.File,
   folder: cli.File,
@@ -61,7 +62,11 @@ fn read_print(file: cli.File) -> Print {
 
 fn write_plan(folder: Path, print: Print, chosen: Plan) {
   io.make_folders(folder)
+
+  // If a run stops halfway, nobody should cut the new gallery's blocks from an old map.
+  io.remove("{folder}/cutting-map.svg")
   io.save("{folder}/gallery.svg", gallery.draw(print, chosen))
+  io.save("{folder}/cutting-map.svg", cutting_map.draw(print, chosen))
   io.write_stdout(report.cutting_list(chosen))
 }
 

@@ -69,6 +69,7 @@ test "the pictures are saved in a new folder" with scenarios {
   with_prints(() => {
     expect run_command("stripe out --yards 1 --size 3 --samples 30 --blocks 2").exit_code == 0
     expect read_file("out/gallery.svg") is some(saved) and saved.count(`class="piece"`) == 12
+    expect read_file("out/cutting-map.svg") is some(map) and map.count(`class="cut"`) == 12
   })
 }
 

@@ -1,0 +1,98 @@
+// Draws the cloth with every cut marked on it, between rulers.
+import markup
+import vectors { vec2 }
+import ./geometry { Point, Triangle }
+import ./layout { Cloth }
+import ./length { inch, to_inches }
+import ./plan { Plan }
+import ./print { Print }
+import ./report
+import ./svg
+import ./wedge { Wedge }
+
+const pixels_per_inch = 24.0
+const cloth_left = svg.margin + 24.0
+const cloth_top = svg.header_height + 24.0
+
+// The notes need this much, however narrow the cloth is.
+const min_page_width = 760.0
+
+pub fn draw(print: Print, plan: Plan) -> Text {
+  cloth = plan.layout.cloth
+  var body: List<Html> = [faded_cloth(cloth), rulers(cloth)]
+  for index, block in plan.layout.blocks {
+    for cut in block.cuts { body.push(marked_cut(index, block.wedge, cut)) }
+  }
+
+  key =
+    "Cut on the solid lines and sew on the dashed ones. Each dot goes to the middle of its block."
+  page = svg.Page {
+    title: "Cutting map",
+    notes: [report.totals(plan), report.measurements(plan), key],
+    width: max(cloth_left + pixels(cloth.width) + svg.margin, min_page_width),
+    height: cloth_top + pixels(cloth.length) + svg.margin,
+  }
+
+  svg.document(page, print, body)
+}
+
+fn pixels(distance: Int) -> F64 { to_inches(distance) * pixels_per_inch }
+
+fn on_page(point: Point) -> vectors.Vec2<F64> {
+  vec2(cloth_left + pixels(point.x), cloth_top + pixels(point.y))
+}
+
+// Places a drawing that's measured in inches from the cloth's corner.
+fn on_cloth(drawing: Html) -> Html {
+  "<g transform='translate({cloth_left} {cloth_top}) scale({pixels_per_inch})'>{drawing}</g>\n"
+}
+
+fn faded_cloth(cloth: Cloth) -> Html {
+  (width, height) = (to_inches(cloth.width), to_inches(cloth.length))
+  on_cloth("""
+    <rect class="cloth" width="{width}" height="{height}" fill="url(#print)" opacity="0.3"/>
+    <rect width="{width}" height="{height}" fill="none" stroke="#332e29" stroke-width="0.04"/>
+    """)
+}
+
+fn rulers(cloth: Cloth) -> Html {
+  var ticks = "", labels = List<Html>()
+  for inches in 0..=max(cloth.width, cloth.length) / inch {
+    is_labeled = inches % 3 == 0
+    tick = if is_labeled { 9 } else { 4 }
+    place = on_page(Point { x: inches * inch, y: inches * inch })
+    if inches * inch <= cloth.width {
+      ticks.add("M{place.x} {cloth_top}v-{tick}")
+      if is_labeled { labels.push(ruler_label(inches, place.x, cloth_top - 18.0)) }
+    }
+
+    if inches * inch <= cloth.length {
+      ticks.add("M{cloth_left} {place.y}h-{tick}")
+      if is_labeled { labels.push(ruler_label(inches, cloth_left - 24.0, place.y)) }
+    }
+  }
+
+  "<path d='{ticks}' stroke='#332e29'/>\n<g font-size='12' text-anchor='middle'>{labels}</g>\n"
+}
+
+fn ruler_label(inches: Int, x: F64, y: F64) -> Html {
+  "<text x='{x}' y='{y}' dy='0.35em'>{inches}</text>\n"
+}
+
+// The seam allowance is filled with the block's color, and the rest shows the print.
+fn marked_cut(block_index: Size, wedge: Wedge, cut: Triangle) -> Html {
+  piece = wedge.finished.moved(cut.tip)
+  color = svg.hex(svg.block_color(block_index))
+  side = to_inches(wedge.template.side)
+  marks = on_cloth("""
+    <g stroke="#332e29" stroke-width="0.04" stroke-linejoin="round">
+    <title>Block {block_index + 1}, with its tip at {report.place(cut.tip)}</title>
+    <polygon class="cut" points="{svg.points(cut)}" fill="{color}"/>
+    <polygon class="piece" points="{svg.points(piece)}" fill="url(#print)" stroke-dasharray="0.15"/>
+    <circle cx="{to_inches(piece.tip.x)}" cy="{to_inches(piece.tip.y)}"
+      r="{min(0.14, side / 12.0)}" fill="white"/></g>
+    """)
+
+  middle = (on_page(piece.tip) + on_page(piece.second) + on_page(piece.third)) / 3.0
+  "{marks}{svg.badge(block_index, middle.x, middle.y, min(10.0, 5.0 * side))}\n"
+}
