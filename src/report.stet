@@ -23,7 +23,7 @@ pub fn cutting_list(plan: Plan) -> Text {
 pub fn totals(plan: Plan) -> Text {
   count = plan.layout.blocks.size
   cloth = plan.layout.cloth
-  "{count.with_noun("block", "blocks")} ({count * cuts_per_block} cuts) from "
+  "{count.with_noun("block", "blocks")} ({(count * cuts_per_block).with_commas()} cuts) from "
     + "{inches(cloth.width)} by {inches(cloth.length)} of cloth."
 }
 
