@@ -15,3 +15,18 @@
 5. No two cuts overlap, and none runs off the cloth.
 6. A rosette is dropped if the remaining cloth can't supply all six cuts, and then it uses no cloth.
 7. The gallery shows what the cuts on the map make when they're sewn.
+
+## Other rules
+- Cuts may touch. Each has about 0.0002 inch of extra allowance, so rounding can't leave it short.
+- A rosette is dropped only if no six of its copies fit. The exception is a print so fine that a cut
+  spans 16 repeats or more, where copies are tried only about every eighth of a cut.
+- Cuts that have been chosen are never moved to make room for a later rosette.
+- A rosette with a novelty under 2 is passed over as a look-alike, and isn't counted as dropped. So
+  plain cloth gives one block.
+- Finding fewer blocks than were asked for is a success, with a message on standard error.
+- A run replaces the two pictures in its folder. If no block fits, it leaves the folder alone.
+- The same print, options and seed always give the same plan.
+- A cut's tip is on an eighth of an inch, measured within the repeat.
+- A print with no `ground` is white. Colors have to be opaque.
+- A measurement is at most 250 yards, and a triangle's side is at least 1/4 inch. A shape may span up
+  to 20 repeats, and a star or a flower has 3 to 100 points or petals.
