@@ -76,8 +76,9 @@ proof fn inside_follows_corners(triangle: Triangle, from: Point, to: Point, poin
     turn(from, to, point) <= 0
   }
 
-  // A point is an average of the corners, each weighted by the area opposite it.
   Triangle { tip, second, third } = triangle
+
+  // A point is an average of the corners, each weighted by the area opposite it.
   prove turn(tip, second, third) * turn(from, to, point)
     == turn(second, third, point) * turn(from, to, tip)
       + turn(third, tip, point) * turn(from, to, second)
