@@ -60,13 +60,22 @@ fn read_print(file: cli.File) -> Print {
   }
 }
 
-fn write_plan(folder: Path, print: Print, chosen: Plan) {
-  io.make_folders(folder)
+fn Options.gallery_path(self) -> Path { "{@folder.path()}/gallery.svg" }
+
+fn Options.map_path(self) -> Path { "{@folder.path()}/cutting-map.svg" }
+
+fn Options.would_replace_print(self) -> Bool {
+  io.is_same_file(@print.path(), @gallery_path()) or io.is_same_file(@print.path(), @map_path())
+}
+
+fn write_plan(options: Options, print: Print, chosen: Plan) {
+  io.make_folders(options.folder.path())
+  if options.would_replace_print() { fail Failure.bad_input("a picture would replace the print") }
 
   // If a run stops halfway, nobody should cut the new gallery's blocks from an old map.
-  io.remove("{folder}/cutting-map.svg")
-  io.save("{folder}/gallery.svg", gallery.draw(print, chosen))
-  io.save("{folder}/cutting-map.svg", cutting_map.draw(print, chosen))
+  io.remove(options.map_path())
+  io.save(options.gallery_path(), gallery.draw(print, chosen))
+  io.save(options.map_path(), cutting_map.draw(print, chosen))
   io.write_stdout(report.cutting_list(chosen))
 }
 
@@ -76,7 +85,7 @@ fn run(options: Options) {
   count = chosen.layout.blocks.size
   if count == 0 { fail Failure.nothing_fits }
 
-  write_plan(options.folder.path(), print, chosen) catch e { fail Failure.write_failed("{e}") }
+  write_plan(options, print, chosen) catch io.Error(e) { fail Failure.write_failed("{e}") }
   if count < options.blocks {
     Log.line("kaleidoscope: only {count} of {options.blocks} blocks fit and look different")
   }

@@ -1,4 +1,4 @@
-import server/scenarios { CommandResult, read_file, run_command }
+import server/scenarios { CommandResult, read_file, run_command, write_file }
 
 const folk_stripe: Str = embed "../prints/folk-stripe.print"
 
@@ -77,5 +77,15 @@ test "no list is printed if the pictures can't be saved" with scenarios {
   with_prints(() => {
     result = run_command("stripe plain --yards 1 --size 3 --samples 30")
     expect result.exit_code == 3 and result.stdout == ""
+  })
+}
+
+test "a picture never replaces the print" with scenarios {
+  name = each("gallery.svg", "cutting-map.svg")
+  with_prints(() => {
+    write_file(name, folk_stripe)
+    expect run_command("{name} . --yards 1 --size 3 --samples 30")
+      == refused(2, "a picture would replace the print")
+    expect read_file(name) == folk_stripe
   })
 }
