@@ -10,21 +10,10 @@ import os
 import pathlib
 import re
 import subprocess
-from xml.etree import ElementTree
+
+from viewer import Picture, points
 
 PRINTS = pathlib.Path(__file__).resolve().parent.parent / "prints"
-
-
-def points(text):
-    return [complex(*map(float, pair.split(","))) for pair in text.split()]
-
-
-def polygons(picture, kind):
-    return picture.findall(f".//{{*}}polygon[@class='{kind}']")
-
-
-def triangles(picture, kind):
-    return [points(polygon.get("points")) for polygon in polygons(picture, kind)]
 
 
 def edges(triangle):
@@ -70,25 +59,82 @@ def check_no_overlap(cuts):
 def check_hexagon(block, size):
     """The gallery may only slide and turn its pieces, and they have to meet around a point."""
     for index, polygon in enumerate(block):
-        moves = re.fullmatch(r"rotate\((\S+)\) translate\((\S+) (\S+)\)", polygon.get("transform"))
+        transform = polygon.attributes["transform"]
+        moves = re.fullmatch(r"rotate\((\S+)\) translate\((\S+) (\S+)\)", transform)
         angle, x, y = map(float, moves.groups())
         turn = cmath.rect(1, math.radians(angle))
-        sewn = [(corner + complex(x, y)) * turn for corner in points(polygon.get("points"))]
+        sewn = [(corner + complex(x, y)) * turn for corner in polygon.outline()]
         wanted = [0] + [cmath.rect(size, math.radians(60 * (index + step))) for step in (1, 2)]
         assert all(abs(a - b) < 0.0002 for a, b in zip(sewn, wanted)), sewn
+
+
+def badges(picture):
+    """Returns each disk that has a number on it, with that number."""
+    return [
+        (disk, label) for disk, label in itertools.pairwise(picture.marks)
+        if disk.tag == "circle" and label.tag == "text" and disk.place() == label.place()
+    ]
+
+
+def read_ruler(ticks, labels, inches):
+    """Returns a function that reads a place on one ruler, to the program's 0.0001 inch."""
+    start, inch = ticks[0], ticks[1] - ticks[0]
+    assert inch > 0 and ticks == [start + inch * count for count in range(int(inches) + 1)]
+    assert labels == [(str(count), ticks[count]) for count in range(0, len(ticks), 3)], labels
+    return lambda place: round((place - start) / inch, 4)
+
+
+def read_rulers(cutting_map, cloth):
+    """Returns a function that finds a point of the page on the cloth, by the rulers alone."""
+    [path] = cutting_map.of_tag("path")
+    ticks = {"v": [], "h": []}
+    for x, y, direction in re.findall(r"M(\S+) ([^vh]+)([vh])", path.attributes["d"]):
+        ticks[direction].append(path.transform.apply(complex(float(x), float(y))))
+
+    block_numbers = {label for _, label in badges(cutting_map)}
+    labels = [
+        (mark.text, mark.place()) for mark in cutting_map.marks
+        if mark.text.isdigit() and mark not in block_numbers
+    ]
+    corner = ticks["v"][0]
+    above = [(text, place.real) for text, place in labels if place.imag < corner.imag]
+    beside = [(text, place.imag) for text, place in labels if place.real < corner.real]
+    across = read_ruler([tick.real for tick in ticks["v"]], above, cloth.real)
+    down = read_ruler([tick.imag for tick in ticks["h"]], beside, cloth.imag)
+    return lambda point: complex(across(point.real), down(point.imag))
+
+
+def measure_map(cutting_map, cloth):
+    """Returns the cuts and their sewing lines, as a quilter would read them off the rulers."""
+    measure = read_rulers(cutting_map, cloth)
+
+    def outlines(kind):
+        drawn = [mark.corners() for mark in cutting_map.of_class(kind)]
+        assert all(cutting_map.shows(corner) for corners in drawn for corner in corners), kind
+        return [[measure(corner) for corner in corners] for corners in drawn]
+
+    assert outlines("cloth") == [[0, cloth.real, cloth, cloth.imag * 1j]], outlines("cloth")
+    cuts, pieces = outlines("cut"), outlines("piece")
+
+    # The key says to cut on the solid lines, sew on the dashed ones and put each dot in the middle.
+    dashed = [mark for mark in cutting_map.marks if "stroke-dasharray" in mark.attributes]
+    assert dashed == cutting_map.of_class("piece")
+    disks = {disk for disk, _ in badges(cutting_map)}
+    dots = [measure(mark.place()) for mark in cutting_map.of_tag("circle") if mark not in disks]
+    assert dots == [piece[0] for piece in pieces]
+    return cuts, pieces
 
 
 def check(name, repeat, **options):
     arguments = [f"--{option}={value}" for option, value in options.items()]
     command = [os.environ["PROGRAM"], PRINTS / name, "quilt", *arguments]
     listing = subprocess.run(command, check=True, stdout=subprocess.PIPE, encoding="utf-8").stdout
-    cutting_map = ElementTree.parse("quilt/cutting-map.svg")
-    gallery = ElementTree.parse("quilt/gallery.svg")
-    cuts, pieces = triangles(cutting_map, "cut"), triangles(cutting_map, "piece")
+    cutting_map, gallery = Picture("quilt/cutting-map.svg"), Picture("quilt/gallery.svg")
+    cuts, pieces = measure_map(cutting_map, complex(options["width"], options["yards"] * 36))
     listed = [points(line) for line in listing.splitlines() if line.startswith(" ")]
 
     assert len(cuts) == len(pieces) == len(listed) == 6 * listing.count("\nBlock ")
-    assert triangles(gallery, "piece") == pieces
+    assert [mark.outline() for mark in gallery.of_class("piece")] == pieces
     for cut, piece, line in zip(cuts, pieces, listed):
         assert all(abs(a - b) < 0.001 for a, b in zip(cut, line)), line
         assert all(0 <= corner.real <= options["width"] for corner in cut), cut
@@ -99,7 +145,7 @@ def check(name, repeat, **options):
     check_no_overlap(cuts)
     for block in sixes(cuts):
         check_same_position(block, repeat)
-    for block in sixes(polygons(gallery, "piece")):
+    for block in sixes(gallery.of_class("piece")):
         check_hexagon(block, options["size"])
     return len(cuts) // 6
 

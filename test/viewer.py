@@ -1,0 +1,129 @@
+"""Reads an SVG file as a browser would, to find where each mark ends up on the page.
+
+It knows only the part of SVG that the program uses, and refuses the rest, so nothing that it would
+overlook can move or hide a mark. Points are complex numbers, and y runs down.
+"""
+import cmath
+import dataclasses
+import math
+import re
+from xml.etree import ElementTree
+
+SHAPES = {"rect", "circle", "ellipse", "polygon", "polyline", "path", "text"}
+ATTRIBUTES = set("""
+    class transform x y dy width height cx cy r rx ry points d fill opacity stroke stroke-width
+    stroke-opacity stroke-dasharray stroke-linecap stroke-linejoin font-family font-size font-weight
+    text-anchor
+""".split())
+
+
+def points(text):
+    return [complex(*map(float, pair.split(","))) for pair in text.split()]
+
+
+def rotation(degrees):
+    return cmath.rect(1, math.radians(degrees))
+
+
+@dataclasses.dataclass(frozen=True)
+class Transform:
+    """Where a step across, a step down and the origin end up."""
+    across: complex = 1
+    down: complex = 1j
+    origin: complex = 0
+
+    def apply(self, point):
+        return self.origin + self.across * point.real + self.down * point.imag
+
+    def then(self, outer):
+        step = Transform(outer.across, outer.down).apply
+        return Transform(step(self.across), step(self.down), outer.apply(self.origin))
+
+
+def parse_move(name, numbers):
+    match name, *map(float, numbers.split()):
+        case "translate", x, y:
+            return Transform(origin=complex(x, y))
+        case "scale", factor:
+            return Transform(factor, factor * 1j)
+        case "scale", x, y:
+            return Transform(x, y * 1j)
+        case "rotate", degrees:
+            return Transform(rotation(degrees), rotation(degrees) * 1j)
+        case "matrix", a, b, c, d, x, y:
+            return Transform(complex(a, b), complex(c, d), complex(x, y))
+    raise ValueError(f"{name}({numbers})")
+
+
+def parse_transform(text, transform=Transform()):
+    assert re.fullmatch(r"(\w+\([^)]*\) ?)*", text), text
+    for name, numbers in re.findall(r"(\w+)\(([^)]*)\)", text):
+        transform = parse_move(name, numbers).then(transform)
+    return transform
+
+
+@dataclasses.dataclass(eq=False)
+class Mark:
+    """A shape or a text, with the attributes and transforms of the groups around it."""
+    tag: str
+    attributes: dict
+    transform: Transform
+    text: str
+
+    def number(self, name):
+        return float(self.attributes.get(name, 0))
+
+    def pair(self, x, y):
+        return complex(self.number(x), self.number(y))
+
+    def place(self):
+        """Returns where a text's anchor or a circle's center is on the page."""
+        names = ("x", "y") if self.tag == "text" else ("cx", "cy")
+        return self.transform.apply(self.pair(*names))
+
+    def outline(self):
+        """Returns the corners as they're written, before any transform."""
+        if self.tag != "rect":
+            return points(self.attributes["points"])
+        corner, size = self.pair("x", "y"), self.pair("width", "height")
+        return [corner, corner + size.real, corner + size, corner + size.imag * 1j]
+
+    def corners(self):
+        return [self.transform.apply(corner) for corner in self.outline()]
+
+
+def marks_in(group, inherited, outer=Transform()):
+    """Yields marks in the order that they're painted."""
+    for element in group:
+        tag = element.tag.removeprefix("{http://www.w3.org/2000/svg}")
+        assert ATTRIBUTES.issuperset(element.attrib), element.attrib
+        attributes = inherited | element.attrib
+        transform = parse_transform(element.get("transform", ""), outer)
+        if tag == "g":
+            yield from marks_in(element, attributes, transform)
+        elif tag in SHAPES:
+            yield Mark(tag, attributes, transform, element.text or "")
+        else:
+            assert tag in ("title", "defs"), tag
+
+
+class Picture:
+    def __init__(self, path):
+        root = ElementTree.parse(path).getroot()
+        width, height = root.attrib.pop("width"), root.attrib.pop("height")
+        assert root.attrib.pop("viewBox") == f"0 0 {width} {height}"
+        assert set(root.attrib) <= {"font-family", "font-size", "fill"}, root.attrib
+        for background in root.findall("{*}rect[@width='100%'][@height='100%']"):
+            background.attrib.update(width=width, height=height)
+
+        self.size = complex(float(width), float(height))
+        self.marks = list(marks_in(root, root.attrib))
+
+    def of_class(self, name):
+        return [mark for mark in self.marks if mark.attributes.get("class") == name]
+
+    def of_tag(self, tag):
+        return [mark for mark in self.marks if mark.tag == tag]
+
+    def shows(self, point):
+        return 0 <= point.real <= self.size.real and 0 <= point.imag <= self.size.imag
