@@ -3,15 +3,13 @@
 
 Points are complex numbers, in inches.
 """
-import cmath
 import itertools
-import math
 import os
 import pathlib
 import re
 import subprocess
 
-from viewer import Picture, points
+from viewer import Picture, points, rotation
 
 PRINTS = pathlib.Path(__file__).resolve().parent.parent / "prints"
 
@@ -57,15 +55,23 @@ def check_no_overlap(cuts):
 
 
 def check_hexagon(block, size):
-    """The gallery may only slide and turn its pieces, and they have to meet around a point."""
-    for index, polygon in enumerate(block):
-        transform = polygon.attributes["transform"]
-        moves = re.fullmatch(r"rotate\((\S+)\) translate\((\S+) (\S+)\)", transform)
-        angle, x, y = map(float, moves.groups())
-        turn = cmath.rect(1, math.radians(angle))
-        sewn = [(corner + complex(x, y)) * turn for corner in polygon.outline()]
-        wanted = [0] + [cmath.rect(size, math.radians(60 * (index + step))) for step in (1, 2)]
-        assert all(abs(a - b) < 0.0002 for a, b in zip(sewn, wanted)), sewn
+    """On the page, a block's pieces meet around a point. A mirrored one would run backward."""
+    middle, inch = block[0].corners()[0], abs(block[0].transform.across)
+    for index, piece in enumerate(block):
+        sewn = [(corner - middle) / inch for corner in piece.corners()]
+        wanted = [0] + [size * rotation(60 * (index + step)) for step in (1, 2)]
+        assert all(abs(a - b) < 0.0002 for a, b in zip(sewn, wanted, strict=True)), sewn
+
+
+def check_gallery(gallery, pieces, size):
+    """The gallery is made of the map's pieces, and no block is off the page or under another."""
+    drawn = gallery.of_class("piece")
+    assert [piece.outline() for piece in drawn] == pieces
+    assert all(gallery.shows(corner) for piece in drawn for corner in piece.corners())
+    for block in sixes(drawn):
+        check_hexagon(block, size)
+    for a, b in itertools.combinations([piece.corners() for piece in drawn[::6]], 2):
+        assert abs(a[0] - b[0]) > abs(a[1] - a[0]) + abs(b[1] - b[0]), (a, b)
 
 
 def badges(picture):
@@ -125,6 +131,45 @@ def measure_map(cutting_map, cloth):
     return cuts, pieces
 
 
+def check_labels(listing, gallery, cutting_map):
+    """A block has the same number, color and scores wherever they're shown."""
+    headings = re.findall(r"^Block (\d+), turned (\d+)°: (.*)\n(?: .*\n){6}", listing, re.MULTILINE)
+    middles = [piece.corners()[0] for piece in gallery.of_class("piece")[::6]]
+    captions = [mark for mark in gallery.marks if mark.text.startswith("contrast")]
+    drawn = cutting_map.of_class("cut"), cutting_map.of_class("piece"), badges(cutting_map)
+    on_map = sixes(list(zip(*drawn, strict=True)))
+
+    blocks = zip(headings, badges(gallery), captions, on_map, strict=True)
+    for index, ((number, angle, scores), (disk, label), caption, cuts) in enumerate(blocks):
+        assert label.text == number == str(index + 1) and caption.text == scores, number
+        for place in label.place(), caption.place():
+            assert gallery.shows(place), number
+            assert min(middles, key=lambda middle: abs(middle - place)) == middles[index], number
+
+        for cut, piece, (cut_disk, cut_label) in cuts:
+            assert cut_label.text == number, (cut_label.text, number)
+            assert all(depth(cut_label.place(), edge) > 0 for edge in edges(piece.corners()))
+            assert cut.attributes["fill"] == cut_disk.attributes["fill"] == disk.attributes["fill"]
+            _, second, third = cut.corners()
+            assert abs((second - third) / abs(second - third) - rotation(int(angle))) < 0.001, angle
+
+
+def check_summary(listing, pictures, cuts, options):
+    """The list and both pictures begin with the measurements that she makes her template from."""
+    totals, measurements = listing.splitlines()[:2]
+    for picture in pictures:
+        assert {totals, measurements} <= {mark.text for mark in picture.marks}
+
+    def numbers(line):
+        return [float(word) for word in line.replace(",", "").replace("(", "").split()
+                if word[0].isdigit()]
+
+    assert numbers(totals) == [len(cuts) / 6, len(cuts), options["width"], options["yards"] * 36]
+    height, seam, size = numbers(measurements)
+    assert (seam, size) == (options["seam"], options["size"])
+    assert all(abs(depth(cut[0], cut[1:]) - height) < 0.001 for cut in cuts), height
+
+
 def check(name, repeat, **options):
     arguments = [f"--{option}={value}" for option, value in options.items()]
     command = [os.environ["PROGRAM"], PRINTS / name, "quilt", *arguments]
@@ -134,7 +179,6 @@ def check(name, repeat, **options):
     listed = [points(line) for line in listing.splitlines() if line.startswith(" ")]
 
     assert len(cuts) == len(pieces) == len(listed) == 6 * listing.count("\nBlock ")
-    assert [mark.outline() for mark in gallery.of_class("piece")] == pieces
     for cut, piece, line in zip(cuts, pieces, listed):
         assert all(abs(a - b) < 0.001 for a, b in zip(cut, line)), line
         assert all(0 <= corner.real <= options["width"] for corner in cut), cut
@@ -145,8 +189,9 @@ def check(name, repeat, **options):
     check_no_overlap(cuts)
     for block in sixes(cuts):
         check_same_position(block, repeat)
-    for block in sixes(gallery.of_class("piece")):
-        check_hexagon(block, options["size"])
+    check_gallery(gallery, pieces, options["size"])
+    check_labels(listing, gallery, cutting_map)
+    check_summary(listing, (gallery, cutting_map), cuts, options)
     return len(cuts) // 6
 
 
