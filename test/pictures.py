@@ -8,10 +8,12 @@ import os
 import pathlib
 import re
 import subprocess
+from collections import Counter
 
+from fabric import Fabric
 from viewer import Picture, points, rotation
 
-PRINTS = pathlib.Path(__file__).resolve().parent.parent / "prints"
+PROJECT = pathlib.Path(__file__).resolve().parent.parent
 
 
 def edges(triangle):
@@ -133,7 +135,7 @@ def measure_map(cutting_map, cloth):
 
 def check_labels(listing, gallery, cutting_map):
     """A block has the same number, color and scores wherever they're shown."""
-    headings = re.findall(r"^Block (\d+), turned (\d+)°: (.*)\n(?: .*\n){6}", listing, re.MULTILINE)
+    headings = re.findall(r"^Block (\d+), turned (\d+)°: (.*)\n(?: .*\n){6}", listing, re.M)
     middles = [piece.corners()[0] for piece in gallery.of_class("piece")[::6]]
     captions = [mark for mark in gallery.marks if mark.text.startswith("contrast")]
     drawn = cutting_map.of_class("cut"), cutting_map.of_class("piece"), badges(cutting_map)
@@ -170,12 +172,56 @@ def check_summary(listing, pictures, cuts, options):
     assert all(abs(depth(cut[0], cut[1:]) - height) < 0.001 for cut in cuts), height
 
 
-def check(name, repeat, **options):
+def spots(triangle):
+    """Returns the spots that a rosette is scored at: 24 rows of 16, from the tip to the base."""
+    tip, second, third = triangle
+    base = [third + (second - third) * (place + 0.5) / 16 for place in range(16)]
+    return [tip + (end - tip) * (row + 0.5) / 24 for row in range(24) for end in base]
+
+
+def check_colors(picture, mark, outline, fabric, chosen):
+    """A mark shows the cloth that's inside its outline. Returns its colors at the chosen spots."""
+    colors = []
+    for on_page, on_cloth in zip(spots(mark.corners()[:3])[chosen], spots(outline)[chosen]):
+        colors.append(picture.color_of(mark, on_page))
+
+        # A picture's numbers have four places, so a shape's edge may have moved that much.
+        nearby = (fabric.color_at(on_cloth + 0.0002 * step) for step in (0, 1, -1, 1j, -1j))
+        assert colors[-1] in nearby, (on_cloth, colors[-1], fabric.color_at(on_cloth))
+    return colors
+
+
+def check_rosettes(picture, pieces, fabric):
+    """Checks every sixth spot of each piece in the first 12 blocks. Returns their rings' colors."""
+    rosettes = []
+    for block in sixes(list(zip(picture.of_class("piece"), pieces)))[:12]:
+        colors = [None] * 384
+        for index, (mark, piece) in enumerate(block):
+            assert picture.top_mark(spots(mark.corners())[-1]) is mark, piece
+            colors[index::6] = check_colors(picture, mark, piece, fabric, slice(index, None, 6))
+        rosettes.append(Counter((spot // 64, color) for spot, color in enumerate(colors)))
+    return rosettes
+
+
+def check_scores(listing, rosettes):
+    """The rosettes that are shown are the ones that were scored."""
+    scores = re.findall(r"variety (\d+), novelty (\d+)", listing)
+    for index, rings in enumerate(rosettes):
+        whole = Counter(color for _, color in rings.elements())
+        variety = 1 - sum((count / 384) ** 2 for count in whole.values())
+        novelty = 1 - max(((rings & other).total() / 384 for other in rosettes[:index]), default=0)
+        for listed, shown in zip(scores[index], (variety, novelty)):
+            assert abs(int(listed) - 100 * shown) < 1, (index, scores[index], variety, novelty)
+
+
+def check(path, **options):
+    fabric = Fabric(path.read_text(encoding="utf-8"))
+    cloth = complex(options["width"], options["yards"] * 36)
     arguments = [f"--{option}={value}" for option, value in options.items()]
-    command = [os.environ["PROGRAM"], PRINTS / name, "quilt", *arguments]
+    command = [os.environ["PROGRAM"], path, "quilt", *arguments]
     listing = subprocess.run(command, check=True, stdout=subprocess.PIPE, encoding="utf-8").stdout
     cutting_map, gallery = Picture("quilt/cutting-map.svg"), Picture("quilt/gallery.svg")
-    cuts, pieces = measure_map(cutting_map, complex(options["width"], options["yards"] * 36))
+    cuts, pieces = measure_map(cutting_map, cloth)
     listed = [points(line) for line in listing.splitlines() if line.startswith(" ")]
 
     assert len(cuts) == len(pieces) == len(listed) == 6 * listing.count("\nBlock ")
@@ -188,24 +234,31 @@ def check(name, repeat, **options):
 
     check_no_overlap(cuts)
     for block in sixes(cuts):
-        check_same_position(block, repeat)
+        check_same_position(block, fabric.repeat)
     check_gallery(gallery, pieces, options["size"])
     check_labels(listing, gallery, cutting_map)
     check_summary(listing, (gallery, cutting_map), cuts, options)
+
+    [faded] = cutting_map.of_class("cloth")
+    check_colors(cutting_map, faded, [0, cloth.real, cloth], fabric, slice(None))
+    check_rosettes(cutting_map, pieces, fabric)
+    check_scores(listing, check_rosettes(gallery, pieces, fabric))
     return len(cuts) // 6
 
 
-GARDEN = "night-garden.print", (12, 12, 6)
-STRIPE = "folk-stripe.print", (8, 6, 0)
+GARDEN = PROJECT / "prints/night-garden.print"
+STRIPE = PROJECT / "prints/folk-stripe.print"
+LOPSIDED = PROJECT / "test/lopsided.print"
 
-assert check(*GARDEN, yards=2, width=42, size=4, seam=0.25, blocks=12) == 12
+assert check(GARDEN, yards=2, width=42, size=4, seam=0.25, blocks=12) == 12
+assert check(LOPSIDED, yards=2.5, width=40.5, size=3.5, seam=0.5, blocks=12) == 12
 
 # Cuts that are larger than the repeat, until the cloth runs out.
-assert 1 < check(*STRIPE, yards=3, width=44, size=7.5, seam=0.375, blocks=100) < 100
+assert 1 < check(STRIPE, yards=3, width=44, size=7.5, seam=0.375, blocks=100) < 100
 
 # A whole bolt, cut until it runs out.
-assert 300 < check(*GARDEN, yards=15, width=42, size=2, seam=0.25, blocks=3000) < 3000
+assert 300 < check(GARDEN, yards=15, width=42, size=2, seam=0.25, blocks=3000) < 3000
 
 # The largest cloth, with the smallest triangles and with huge ones.
-assert check(*STRIPE, yards=250, width=9000, size=0.25, seam=0, blocks=50) == 50
-assert check(*GARDEN, yards=250, width=9000, size=1000, seam=300, blocks=1) == 1
+assert check(STRIPE, yards=250, width=9000, size=0.25, seam=0, blocks=50) == 50
+assert check(GARDEN, yards=250, width=9000, size=1000, seam=300, blocks=1) == 1

@@ -1,10 +1,11 @@
-"""Reads an SVG file as a browser would, to find where each mark ends up on the page.
+"""Reads an SVG file as a browser would, to find where each mark ends up and what color it paints.
 
 It knows only the part of SVG that the program uses, and refuses the rest, so nothing that it would
 overlook can move or hide a mark. Points are complex numbers, and y runs down.
 """
 import cmath
 import dataclasses
+import functools
 import math
 import re
 from xml.etree import ElementTree
@@ -17,12 +18,31 @@ ATTRIBUTES = set("""
 """.split())
 
 
+@functools.cache
 def points(text):
     return [complex(*map(float, pair.split(","))) for pair in text.split()]
 
 
 def rotation(degrees):
     return cmath.rect(1, math.radians(degrees))
+
+
+def cross(a, b):
+    return a.real * b.imag - a.imag * b.real
+
+
+def winding_number(corners, point):
+    count = 0
+    for a, b in zip(corners, corners[1:] + corners[:1]):
+        side = cross(b - a, point - a)
+        count += a.imag <= point.imag < b.imag and side > 0
+        count -= b.imag <= point.imag < a.imag and side < 0
+    return count
+
+
+def distance_to_segment(a, b, point):
+    along = min(max(((point - a) / (b - a)).real, 0), 1)
+    return abs(a + (b - a) * along - point)
 
 
 @dataclasses.dataclass(frozen=True)
@@ -34,6 +54,11 @@ class Transform:
 
     def apply(self, point):
         return self.origin + self.across * point.real + self.down * point.imag
+
+    def undo(self, point):
+        offset = point - self.origin
+        steps = complex(cross(offset, self.down), cross(self.across, offset))
+        return steps / cross(self.across, self.down)
 
     def then(self, outer):
         step = Transform(outer.across, outer.down).apply
@@ -91,12 +116,34 @@ class Mark:
     def corners(self):
         return [self.transform.apply(corner) for corner in self.outline()]
 
+    def paint_at(self, point):
+        """Returns the paint at a point of the page, or None. Outlines and text are left out."""
+        point, style = self.transform.undo(point), self.attributes
+        match self.tag:
+            case "polyline":
+                assert style["fill"] == "none"
+                assert style["stroke-linecap"] == style["stroke-linejoin"] == "round"
+                path = self.outline()
+                distance = min(distance_to_segment(a, b, point) for a, b in zip(path, path[1:]))
+                return style["stroke"] if distance <= self.number("stroke-width") / 2 else None
+            case "circle":
+                covers = abs(point - self.pair("cx", "cy")) <= self.number("r")
+            case "ellipse":
+                offset, radii = point - self.pair("cx", "cy"), self.pair("rx", "ry")
+                covers = math.hypot(offset.real / radii.real, offset.imag / radii.imag) <= 1
+            case "rect" | "polygon":
+                covers = winding_number(self.outline(), point) != 0
+            case _:
+                covers = False
+        return style["fill"] if covers and style["fill"] != "none" else None
+
 
 def marks_in(group, inherited, outer=Transform()):
     """Yields marks in the order that they're painted."""
     for element in group:
         tag = element.tag.removeprefix("{http://www.w3.org/2000/svg}")
         assert ATTRIBUTES.issuperset(element.attrib), element.attrib
+        assert "opacity" not in element.attrib or element.get("class") == "cloth", element.attrib
         attributes = inherited | element.attrib
         transform = parse_transform(element.get("transform", ""), outer)
         if tag == "g":
@@ -105,6 +152,24 @@ def marks_in(group, inherited, outer=Transform()):
             yield Mark(tag, attributes, transform, element.text or "")
         else:
             assert tag in ("title", "defs"), tag
+
+
+def top_paint(marks, point):
+    """Returns the last of the marks that paints a point, and its paint."""
+    return next((mark, paint) for mark in reversed(marks) if (paint := mark.paint_at(point)))
+
+
+class Pattern:
+    def __init__(self, element):
+        attributes = dict(element.attrib)
+        self.width, self.height = float(attributes.pop("width")), float(attributes.pop("height"))
+        self.transform = parse_transform(attributes.pop("patternTransform"))
+        assert attributes == {"id": "print", "patternUnits": "userSpaceOnUse"}, attributes
+        self.marks = list(marks_in(element, {}))
+
+    def color_at(self, point):
+        point = self.transform.undo(point)
+        return top_paint(self.marks, complex(point.real % self.width, point.imag % self.height))[1]
 
 
 class Picture:
@@ -118,6 +183,7 @@ class Picture:
 
         self.size = complex(float(width), float(height))
         self.marks = list(marks_in(root, root.attrib))
+        self.pattern = Pattern(root.find("{*}defs/{*}pattern"))
 
     def of_class(self, name):
         return [mark for mark in self.marks if mark.attributes.get("class") == name]
@@ -127,3 +193,11 @@ class Picture:
 
     def shows(self, point):
         return 0 <= point.real <= self.size.real and 0 <= point.imag <= self.size.imag
+
+    def color_of(self, mark, point):
+        """Returns the color of a mark's fill at a point of the page."""
+        fill = mark.attributes["fill"]
+        return self.pattern.color_at(mark.transform.undo(point)) if fill == "url(#print)" else fill
+
+    def top_mark(self, point):
+        return top_paint(self.marks, point)[0]
