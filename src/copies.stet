@@ -7,6 +7,8 @@ import ./wedge { Wedge }
 // Returns a block whose tips are all at this position in the repeat, or none if six won't fit.
 // Cuts near the top are preferred, so that what's left of the cloth stays in one piece.
 pub fn find_block(layout: Layout, wedge: Wedge, position: Point) -> Block? {
+  claim if result is some(block) { block.wedge == wedge }
+
   cuts = try find_cuts(layout, wedge.cut, position)
   Block(wedge, cuts.map(cut => cut.tip))
 }

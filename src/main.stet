@@ -51,6 +51,31 @@ fn Options.request(self) -> Request {
   }
 }
 
+spec fn Options.are_met_by(self, chosen: Plan) -> Bool {
+  layout = chosen.layout
+  layout.cloth.width == @width.length
+    and layout.cloth.length == @yards.length
+    and chosen.template.side == @size.length
+    and chosen.template.seam == @seam.length
+    and 1 <= layout.blocks.size <= @blocks
+    and every block in layout.blocks {
+      block.wedge.template == chosen.template and block.wedge.angle % @angle_step == 0
+    }
+}
+
+// A plan is only written if it's for the options and the print that the quilter gave.
+claim before write_plan(_, _, chosen) {
+  any cli.read<Options>(_, _, _, _, _) returned given { given.are_met_by(chosen) }
+}
+
+claim before write_plan(_, print, chosen) {
+  any print_file.parse(_) returned described {
+    identical(print, described) and chosen.layout.cloth.repeat == described.repeat
+  }
+}
+
+claim never uses files except [io.read_text, write_plan]
+
 type Failure = nothing_fits | bad_input(Text) | write_failed(Text)
 
 fn read_print(file: cli.File) -> Print {

@@ -30,6 +30,10 @@ pub data Request {
   seed: Int,
 }
 
+pub spec fn Request.allows(self, wedge: Wedge) -> Bool {
+  wedge.template == @template and wedge.angle % @angle_step == 0
+}
+
 // Novelty is how much a rosette differs from the most similar of the blocks before it.
 pub data Scores { contrast: F64, variety: F64, novelty: F64 }
 
@@ -49,11 +53,22 @@ fn Candidate.scores(self) -> Scores {
 }
 
 pub fn make(print: Print, request: Request) -> Plan {
+  // A layout's rules speak of its own cloth and wedges, so those have to be the ones asked for.
+  spec cloth = result.layout.cloth
+  claim cloth.width == request.width and cloth.length == request.length
+  claim cloth.repeat == print.repeat
+  claim result.template == request.template
+  claim every block in result.layout.blocks { request.allows(block.wedge) }
+  claim result.layout.blocks.size <= request.blocks
+
   var layout = Layout(Cloth { width: request.width, length: request.length, repeat: print.repeat })
   var scores = List<Scores>(), dropped = 0
   var waiting = sample(print, request)
   put_best_last(edit waiting)
   while layout.blocks.size < request.blocks {
+    invariant every candidate in waiting { request.allows(candidate.wedge) }
+    invariant every block in layout.blocks { request.allows(block.wedge) }
+
     best = waiting.pop() else break
     block = copies.find_block(layout, best.wedge, best.position) else {
       dropped += 1
@@ -70,6 +85,8 @@ pub fn make(print: Print, request: Request) -> Plan {
 }
 
 fn sample(print: Print, request: Request) -> List<Candidate> {
+  claim every candidate in result { request.allows(candidate.wedge) }
+
   var rng = random.new(request.seed)
   List.filled_by(request.samples, _ => {
     wedge = Wedge(request.template, multiple_below(edit rng, request.angle_step, 360))
