@@ -1,14 +1,13 @@
 // Draws the cloth with every cut marked on it, between rulers.
 import markup
 import vectors { vec2 }
-import ./geometry { Point, Triangle }
-import ./layout { Cloth }
+import ./geometry { Point }
+import ./layout { Block, Cloth }
 import ./length { inch, to_inches }
 import ./plan { Plan }
 import ./print { Print }
 import ./report
 import ./svg
-import ./wedge { Wedge }
 
 const pixels_per_inch = 24.0
 const cloth_left = svg.margin + 24.0
@@ -21,7 +20,7 @@ pub fn draw(print: Print, plan: Plan) -> Text {
   cloth = plan.layout.cloth
   var body: List<Html> = [faded_cloth(cloth), rulers(cloth)]
   for index, block in plan.layout.blocks {
-    for cut in block.cuts { body.push(marked_cut(index, block.wedge, cut)) }
+    for cut_index in 0..block.cuts.size { body.push(marked_cut(index, block, cut_index)) }
   }
 
   key =
@@ -80,10 +79,10 @@ fn ruler_label(inches: Int, x: F64, y: F64) -> Html {
 }
 
 // The seam allowance is filled with the block's color, and the rest shows the print.
-fn marked_cut(block_index: Size, wedge: Wedge, cut: Triangle) -> Html {
-  piece = wedge.finished.moved(cut.tip)
+fn marked_cut(block_index: Size, block: Block, cut_index: Size) -> Html {
+  (cut, piece) = (block.cuts[cut_index], block.piece(cut_index))
   color = svg.hex(svg.block_color(block_index))
-  side = to_inches(wedge.template.side)
+  side = to_inches(block.wedge.template.side)
   marks = on_cloth("""
     <g stroke="#332e29" stroke-width="0.04" stroke-linejoin="round">
     <title>Block {block_index + 1}, with its tip at {report.place(cut.tip)}</title>

@@ -44,8 +44,8 @@ fn card(plan: Plan, index: Size) -> Html {
 fn rosette(block: Block) -> Html {
   scale = rosette_radius / to_inches(block.wedge.template.side)
   var pieces = List<Html>()
-  for index, cut in block.cuts {
-    piece = block.wedge.finished.moved(cut.tip)
+  for index in 0..block.cuts.size {
+    piece = block.piece(index)
     (x, y) = (to_inches(-piece.tip.x), to_inches(-piece.tip.y))
     pieces.push("""
       <polygon class="piece" points="{svg.points(piece)}"

@@ -3,7 +3,7 @@
 import ./geometry { Point, Triangle, are_apart }
 import ./length { Extent }
 import ./repeat { Repeat }
-import ./wedge { Wedge }
+import ./wedge { Wedge, leaves_allowance }
 
 pub const cuts_per_block = 6
 
@@ -37,6 +37,15 @@ pub fn Block.new(wedge: Wedge, tips: [Point]) -> Block {
   var cuts = List<Triangle>()
   for tip in tips { cuts.push(wedge.cut.moved(tip)) }
   Block { wedge, cuts }
+}
+
+// Returns the part of a cut that shows once it's sewn, where it lies on the cloth.
+pub fn Block.piece(self, index: Size) -> Triangle {
+  require index < @cuts.size
+  claim is_slid_copy(result, @wedge.finished)
+  claim leaves_allowance(@cuts[index], result, @wedge.template.seam)
+
+  @wedge.finished.moved(@cuts[index].tip)
 }
 
 pub type Layout { pub readonly cloth: Cloth, pub readonly blocks: List<Block> }

@@ -20,6 +20,32 @@ pub type Wedge {
   pub readonly cut: Triangle,
   pub readonly finished: Triangle,
 } where cut.tip == geometry.origin, has_allowance(cut, finished, template.seam)
+  claim leaves_allowance(@cut, @finished, @template.seam)
+
+// Every corner of the piece that shows is at least `seam` inside all three edges of its cut.
+pub spec fn leaves_allowance(cut: Triangle, piece: Triangle, seam: Int) -> Bool {
+  edge_leaves_allowance(cut.tip, cut.second, piece, seam)
+    and edge_leaves_allowance(cut.second, cut.third, piece, seam)
+    and edge_leaves_allowance(cut.third, cut.tip, piece, seam)
+}
+
+spec fn edge_leaves_allowance(from: Point, to: Point, piece: Triangle, seam: Int) -> Bool {
+  clears(from, to, piece.tip, seam)
+    and clears(from, to, piece.second, seam)
+    and clears(from, to, piece.third, seam)
+}
+
+// The point is on the right of someone who walks along the edge, and at least `seam` from it.
+spec fn clears(from: Point, to: Point, point: Point, seam: Int) -> Bool {
+  offset_clears(to.x - from.x, to.y - from.y, point.x - from.x, point.y - from.y, seam)
+}
+
+// The same, for an edge that starts at the origin. The distance is the area over the edge's length.
+spec fn offset_clears(across: Int, down: Int, x: Int, y: Int, seam: Int) -> Bool {
+  opaque
+  area = across * y - down * x
+  area >= 0 and area * area >= (across * across + down * down) * seam * seam
+}
 
 // Rounding the corners can bring two edges 1.42 units closer, so a cut has this much to spare.
 const rounding_margin = 2
