@@ -1,6 +1,8 @@
 // The equilateral triangle that's cut six times for a block, with its seam allowance.
+part proofs/clearance, proofs/rounding
+
 import vectors { Vec2, vec2 }
-import ./geometry { Point, Triangle, turn }
+import ./geometry { Coordinate, Point, Triangle }
 import ./length { Length }
 
 pub const shortest_side = length.inch / 4
@@ -19,7 +21,7 @@ pub type Wedge {
   pub readonly angle: Angle,
   pub readonly cut: Triangle,
   pub readonly finished: Triangle,
-} where cut.tip == geometry.origin, has_allowance(cut, finished, template.seam)
+} where cut.tip == geometry.origin
   claim leaves_allowance(@cut, @finished, @template.seam)
 
 // Every corner of the piece that shows is at least `seam` inside all three edges of its cut.
@@ -55,49 +57,69 @@ pub fn Template.finished_height(self) -> F64 { F64(@side) * F64(3).sqrt() / 2.0 
 pub fn Wedge.new(template: Template, angle: Angle) -> Wedge {
   claim result.template == template and result.angle == angle
 
-  // An allowance moves the base out by its width, and the 60° tip by twice that.
-  seam = F64(template.seam + rounding_margin)
-  height = template.finished_height()
-  Wedge {
-    template,
-    angle,
-    cut: equilateral(0.0, height + 3.0 * seam, angle),
-    finished: equilateral(2.0 * seam, height, angle),
-  }
+  rotation = rotations[angle]
+  cut = template.exact_cut().turned(rotation)
+  finished = template.exact_finished().turned(rotation)
+  proof rounding_keeps_allowance(template, rotation, cut, finished)
+  Wedge { template, angle, cut, finished }
 }
 
-// Makes a triangle whose tip is `top` below the origin, and turns it about the origin.
-fn equilateral(top: F64, height: F64, angle: Angle) -> Triangle {
+fn Template.padded_seam(self) -> F64 { F64(@seam + rounding_margin) }
+
+// An allowance moves the base out by its width, and the 60° tip by twice that.
+fn Template.exact_cut(self) -> ExactTriangle {
+  equilateral(0.0, @finished_height() + 3.0 * @padded_seam())
+}
+
+fn Template.exact_finished(self) -> ExactTriangle {
+  equilateral(2.0 * @padded_seam(), @finished_height())
+}
+
+type Vector = Vec2<F64>
+type Direction = Vector where is_unit(it, 1e-14)
+
+fn is_unit(vector: Vector, tolerance: F64) -> Bool {
+  vector.x.abs() <= 1.001
+    and vector.y.abs() <= 1.001
+    and (vector.length_squared() - 1.0).abs() <= tolerance
+}
+
+// A proof can't follow a sine, so the build works these out and checks that each is a Direction.
+const rotations: List<Direction> = List.filled_by(360, angle => {
   radians = F64(angle).to_radians()
-  rotation = vec2(radians.cos(), radians.sin())
+  Direction(vec2(radians.cos(), radians.sin()))
+})
+
+// A triangle before it's turned and its corners are rounded.
+data ExactTriangle { tip: Vector, second: Vector, third: Vector }
+
+// Makes a triangle whose tip is `top` below the origin.
+fn equilateral(top: F64, height: F64) -> ExactTriangle {
   half_side = height / F64(3).sqrt()
-  Triangle {
-    tip: nearest_point(vec2(0.0, top).rotate(rotation)),
-    second: nearest_point(vec2(half_side, top + height).rotate(rotation)),
-    third: nearest_point(vec2(-half_side, top + height).rotate(rotation)),
+  ExactTriangle {
+    tip: vec2(0.0, top),
+    second: vec2(half_side, top + height),
+    third: vec2(-half_side, top + height),
   }
 }
 
-fn nearest_point(exact: Vec2<F64>) -> Point {
+fn ExactTriangle.turned(self, rotation: Direction) -> Triangle {
+  Triangle {
+    tip: nearest_point(@tip.rotate(rotation)),
+    second: nearest_point(@second.rotate(rotation)),
+    third: nearest_point(@third.rotate(rotation)),
+  }
+}
+
+fn nearest_point(exact: Vector) -> Point {
+  claim if exact.x.abs() <= 1e9 and exact.y.abs() <= 1e9 { is_nearest(result, exact) }
+
   Point {
     x: exact.x.round().to_int() else panic("a template's corners are finite"),
     y: exact.y.round().to_int() else panic("a template's corners are finite"),
   }
 }
 
-// Whether each finished corner is at least `seam` inside each edge of the cut.
-fn has_allowance(cut: Triangle, finished: Triangle, seam: Length) -> Bool {
-  finished.corners().all(corner => {
-    is_inside_by(cut.tip, cut.second, corner, seam)
-      and is_inside_by(cut.second, cut.third, corner, seam)
-      and is_inside_by(cut.third, cut.tip, corner, seam)
-  })
-}
-
-// The distance from an edge is `turn` divided by the edge's length. Squares keep that exact.
-fn is_inside_by(from: Point, to: Point, point: Point, seam: Length) -> Bool {
-  area = i128(turn(from, to, point))
-  across = i128(to.x - from.x)
-  down = i128(to.y - from.y)
-  area >= 0 and area * area >= (across * across + down * down) * seam * seam
+spec fn is_nearest(point: Point, exact: Vector) -> Bool {
+  (F64(point.x) - exact.x).abs() <= 0.501 and (F64(point.y) - exact.y).abs() <= 0.501
 }
