@@ -14,7 +14,8 @@
 4. Every cut has its whole seam allowance, on all three sides.
 5. No two cuts overlap, and none runs off the cloth.
 6. A rosette is dropped if the remaining cloth can't supply all six cuts, and then it uses no cloth.
-7. The gallery shows what the cuts on the map make when they're sewn.
+7. The gallery shows what the cuts on the map make when they're sewn, so a folder never holds one
+   plan's gallery and another's map.
 
 ## Other rules
 - Cuts may touch. Each has about 0.0002 inch of extra allowance, so rounding can't leave it short.
@@ -25,6 +26,7 @@
   plain cloth gives one block.
 - Finding fewer blocks than were asked for is a success, with a message on standard error.
 - A run replaces the two pictures in its folder. If no block fits, it leaves the folder alone.
+- Runs that share a folder take turns to save. One that's cut short may leave a gallery with no map.
 - The same print, options and seed always give the same plan.
 - A cut's tip is on an eighth of an inch, measured within the repeat.
 - A print with no `ground` is white. Colors have to be opaque.

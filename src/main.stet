@@ -97,11 +97,18 @@ fn write_plan(options: Options, print: Print, chosen: Plan) {
   io.make_folders(options.folder.path())
   if options.would_replace_print() { fail Failure.bad_input("a picture would replace the print") }
 
+  save_pictures(options, print, chosen)
+  io.write_stdout(report.cutting_list(chosen))
+}
+
+fn save_pictures(options: Options, print: Print, chosen: Plan) {
+  // Runs take turns, or one's gallery could end up beside another's map.
+  _lock = io.lock("{options.folder.path()}/")
+
   // If a run stops halfway, nobody should cut the new gallery's blocks from an old map.
   io.remove(options.map_path())
   io.save(options.gallery_path(), gallery.draw(print, chosen))
   io.save(options.map_path(), cutting_map.draw(print, chosen))
-  io.write_stdout(report.cutting_list(chosen))
 }
 
 fn run(options: Options) {

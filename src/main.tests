@@ -1,4 +1,4 @@
-import server/scenarios { CommandResult, read_file, run_command, write_file }
+import server/scenarios { CommandResult, check_concurrent, read_file, run_command, write_file }
 
 const folk_stripe: Str = embed "../prints/folk-stripe.print"
 
@@ -87,5 +87,43 @@ test "a picture never replaces the print" with scenarios {
     expect run_command("{name} . --yards 1 --size 3 --samples 30")
       == refused(2, "a picture would replace the print")
     expect read_file(name) == folk_stripe
+  })
+}
+
+const small_blocks = "plain out --yards 1 --size 1 --samples 1"
+const large_blocks = "plain out --yards 1 --size 2 --samples 1"
+
+data Pictures { gallery: Text?, map: Text? }
+
+fn saved_pictures() -> Pictures {
+  Pictures { gallery: read_file("out/gallery.svg"), map: read_file("out/cutting-map.svg") }
+}
+
+fn pictures_from(command: Str) -> Pictures {
+  expect run_command(command).exit_code == 0
+  saved_pictures()
+}
+
+test "a run that's cut short never leaves a map beside another plan's gallery" with scenarios {
+  with_prints(() => {
+    later = pictures_from(large_blocks)
+    earlier = pictures_from(small_blocks)
+    expect later.gallery != earlier.gallery and later.map != earlier.map
+
+    exit_code = simulate(() => run_command(large_blocks).exit_code)
+    unfinished = [earlier, Pictures { ..earlier, map: none }, Pictures { ..later, map: none }]
+    expect saved_pictures() == later or (exit_code != 0 and unfinished.has(saved_pictures()))
+  })
+}
+
+test "two runs at once leave the gallery and the map of one plan" with scenarios {
+  with_prints(() => check_concurrent(small_blocks, large_blocks))
+}
+
+test "if no block fits, the last run's pictures are left alone" with scenarios {
+  with_prints(() => {
+    earlier = pictures_from(small_blocks)
+    expect run_command("{large_blocks} --width 1").exit_code == 1
+    expect saved_pictures() == earlier
   })
 }
