@@ -35,13 +35,6 @@ pub fn Triangle.bounds(self) -> Bounds {
   }
 }
 
-// A point on an edge doesn't count, since two cuts may share one stroke of the blade.
-pub fn Triangle.surrounds(self, point: Point) -> Bool {
-  turn(@tip, @second, point) > 0
-    and turn(@second, @third, point) > 0
-    and turn(@third, @tip, point) > 0
-}
-
 // Two triangles don't overlap if an edge of one has all of the other outside it.
 pub fn are_apart(a: Triangle, b: Triangle) -> Bool { a.shuts_out(b) or b.shuts_out(a) }
 
@@ -55,45 +48,65 @@ fn Triangle.is_outside(self, from: Point, to: Point) -> Bool {
   turn(from, to, @tip) <= 0 and turn(from, to, @second) <= 0 and turn(from, to, @third) <= 0
 }
 
-// No speck of cloth is needed by two cuts that are apart.
-pub proof fn apart_triangles_share_nothing(a: Triangle, b: Triangle, point: Point) {
-  claim if are_apart(a, b) { not (a.surrounds(point) and b.surrounds(point)) }
+// A place in a triangle, given by how strongly each corner pulls on it. Unlike a Point, it can lie
+// between whole units.
+pub spec data Blend { tip: Int, second: Int, third: Int }
 
-  shut_out_points(a, b, point)
-  shut_out_points(b, a, point)
-}
+// A place on an edge doesn't count, since two cuts may share one stroke of the blade.
+pub spec fn Blend.is_inside(self) -> Bool { @tip > 0 and @second > 0 and @third > 0 }
 
-proof fn shut_out_points(a: Triangle, b: Triangle, point: Point) {
-  claim if a.shuts_out(b) and b.surrounds(point) { not a.surrounds(point) }
+pub spec fn Blend.total(self) -> Int { @tip + @second + @third }
 
-  inside_follows_corners(b, a.tip, a.second, point)
-  inside_follows_corners(b, a.second, a.third, point)
-  inside_follows_corners(b, a.third, a.tip, point)
-}
-
-proof fn inside_follows_corners(triangle: Triangle, from: Point, to: Point, point: Point) {
-  claim if triangle.is_outside(from, to) and triangle.surrounds(point) {
-    turn(from, to, point) <= 0
-  }
-
+// Returns the place's coordinates, multiplied by the total.
+pub spec fn Blend.place_in(self, triangle: Triangle) -> (Int, Int) {
   Triangle { tip, second, third } = triangle
-
-  // A point is an average of the corners, each weighted by the area opposite it.
-  prove turn(tip, second, third) * turn(from, to, point)
-    == turn(second, third, point) * turn(from, to, tip)
-      + turn(third, tip, point) * turn(from, to, second)
-      + turn(tip, second, point) * turn(from, to, third)
-  average_keeps_sign(
-    turn(tip, second, third),
-    turn(from, to, point),
-    (turn(second, third, point), turn(from, to, tip)),
-    (turn(third, tip, point), turn(from, to, second)),
-    (turn(tip, second, point), turn(from, to, third)),
+  (
+    @tip * tip.x + @second * second.x + @third * third.x,
+    @tip * tip.y + @second * second.y + @third * third.y,
   )
 }
 
-// Each pair is a weight and a value.
-proof fn average_keeps_sign(total: Int, average: Int, a: (Int, Int), b: (Int, Int), c: (Int, Int)) {
-  require total > 0, total * average == a.0 * a.1 + b.0 * b.1 + c.0 * c.1
-  claim if a.0 > 0 and b.0 > 0 and c.0 > 0 and a.1 <= 0 and b.1 <= 0 and c.1 <= 0 { average <= 0 }
+// No speck of cloth is needed by two cuts that are apart. Any two blends can be scaled up to the
+// same total without moving them.
+pub proof fn apart_triangles_share_nothing(a: Triangle, in_a: Blend, b: Triangle, in_b: Blend) {
+  require in_a.is_inside(), in_b.is_inside(), in_a.total() == in_b.total()
+  claim if are_apart(a, b) { in_a.place_in(a) != in_b.place_in(b) }
+
+  if in_a.place_in(a) == in_b.place_in(b) {
+    shared_place_is_not_shut_out(a, in_a, b, in_b)
+    shared_place_is_not_shut_out(b, in_b, a, in_a)
+  }
+}
+
+proof fn shared_place_is_not_shut_out(a: Triangle, in_a: Blend, b: Triangle, in_b: Blend) {
+  require in_a.is_inside(), in_b.is_inside(), in_a.total() == in_b.total()
+  require in_a.place_in(a) == in_b.place_in(b)
+  claim not a.shuts_out(b)
+
+  blend_follows_corners(a, in_a, a.tip, a.second)
+  blend_follows_corners(b, in_b, a.tip, a.second)
+  blend_follows_corners(a, in_a, a.second, a.third)
+  blend_follows_corners(b, in_b, a.second, a.third)
+  blend_follows_corners(a, in_a, a.third, a.tip)
+  blend_follows_corners(b, in_b, a.third, a.tip)
+}
+
+// Says what `turn` would of the place, multiplied by the total.
+spec fn scaled_turn(from: Point, to: Point, place: (Int, Int), total: Int) -> Int {
+  opaque
+  (to.x - from.x) * (place.1 - total * from.y) - (to.y - from.y) * (place.0 - total * from.x)
+}
+
+proof fn blend_follows_corners(triangle: Triangle, blend: Blend, from: Point, to: Point) {
+  spec tip = turn(from, to, triangle.tip)
+  spec second = turn(from, to, triangle.second)
+  spec third = turn(from, to, triangle.third)
+  spec side = scaled_turn(from, to, blend.place_in(triangle), blend.total())
+
+  require blend.is_inside()
+
+  claim if triangle.is_outside(from, to) { side <= 0 }
+  claim if tip >= 0 and second >= 0 and third >= 0 and tip + second + third > 0 { side > 0 }
+
+  prove side == blend.tip * tip + blend.second * second + blend.third * third
 }

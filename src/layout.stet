@@ -33,6 +33,7 @@ pub spec fn is_slid_copy(cut: Triangle, original: Triangle) -> Bool {
 pub fn Block.new(wedge: Wedge, tips: [Point]) -> Block {
   require tips.size == cuts_per_block
   claim result.wedge == wedge
+  claim every i, cut in result.cuts { cut.tip == tips[i] }
 
   var cuts = List<Triangle>()
   for tip in tips { cuts.push(wedge.cut.moved(tip)) }
@@ -78,10 +79,23 @@ pub type Layout { pub readonly cloth: Cloth, pub readonly blocks: List<Block> }
 
 pub fn Layout.new(cloth: Cloth) -> Layout { Layout { cloth, blocks: [] } }
 
+// The block's cuts match, and each has a piece of the remaining cloth to itself.
+pub spec fn Layout.can_supply(self, block: Block) -> Bool {
+  every i, cut in block.cuts {
+    @cloth.holds(cut)
+      and @cloth.repeat.position(cut.tip) == @cloth.repeat.position(block.cuts[0].tip)
+      and (every j in 0..i { are_apart(cut, block.cuts[j]) })
+      and every marked in @blocks {
+        every other in marked.cuts { are_apart(cut, other) }
+      }
+  }
+}
+
 // Marks all of a block's cuts, or returns false and marks none if that would break a rule.
 pub fn Layout.add(edit self, block: Block) -> Bool {
   claim @blocks == if result { old @blocks + [block] } else { old @blocks }
   claim @cloth == old @cloth
+  claim result == (old self).can_supply(block)
 
   repeat = @cloth.repeat
   for i, cut in block.cuts {

@@ -26,6 +26,30 @@ pub fn Repeat.position(self, point: Point) -> Point {
   Point { x: point.x.floor_mod(@width), y: (point.y - column * @drop).floor_mod(@height) }
 }
 
+// Two points have the same position exactly when whole repeats lead from one to the other.
+pub proof fn matches_are_whole_repeats_apart(repeat: Repeat, a: Point, b: Point) {
+  spec columns = (b.x - a.x).floor_div(repeat.width)
+  spec rows = (b.y - a.y - columns * repeat.drop).floor_div(repeat.height)
+  claim (repeat.position(a) == repeat.position(b))
+    == (b.x == a.x + columns * repeat.width
+      and b.y == a.y + columns * repeat.drop + rows * repeat.height)
+
+  Repeat { width, height, drop } = repeat
+  (from, to) = (a.y - a.x.floor_div(width) * drop, b.y - b.x.floor_div(width) * drop)
+  if repeat.position(a) == repeat.position(b) {
+    adding_multiples(0, b.x.floor_div(width) - a.x.floor_div(width), width, b.x - a.x)
+    adding_multiples(
+      0,
+      to.floor_div(height) - from.floor_div(height),
+      height,
+      b.y - a.y - columns * drop,
+    )
+  } else if b.x == a.x + columns * width and b.y == a.y + columns * drop + rows * height {
+    adding_multiples(a.x, columns, width, b.x)
+    adding_multiples(from, rows, height, to)
+  }
+}
+
 // Two cuts that match at their tips match at every other pair of corresponding points.
 pub proof fn matches_all_over(repeat: Repeat, tip_a: Point, a: Point, tip_b: Point, b: Point) {
   require a.x - tip_a.x == b.x - tip_b.x, a.y - tip_a.y == b.y - tip_b.y
