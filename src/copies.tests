@@ -82,6 +82,20 @@ test "a block is found exactly when the remaining cloth can supply six" (seed: u
   }
 }
 
+test "on a fine print, the copies that are tried still follow the drop" (seed: u32) {
+  var rng = random.new(seed)
+  height = rng.between(1, inch / 8)
+  repeat = Repeat { width: rng.between(1, inch / 8), height, drop: rng.below(height) }
+  var layout = Layout(Cloth { width: 18 * inch, length: 36 * inch, repeat })
+  for _ in 0..3 {
+    position = Point { x: rng.below(repeat.width), y: rng.below(height) }
+    found = find_block(layout, Wedge(small.template, rng.below(360)), position)
+    block = found else panic("this cloth has room for three blocks")
+    expect block.cuts.all(cut => repeat.position(cut.tip) == position)
+    expect layout.add(block)
+  }
+}
+
 test "the finest repeat is searched quickly, whether or not six fit" {
   (width, fits) = each((42 * inch, true), (8 * inch, false))
   cloth = Cloth { width, length: 6 * inch, repeat: Repeat { width: 1, height: 1 } }

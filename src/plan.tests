@@ -40,6 +40,40 @@ test "a rosette that the cloth can't supply is dropped, and later ones are still
   expect plan.layout.blocks.size == 3 and plan.dropped > 0
 }
 
+// Follows README.md: the highest product goes next, and a look-alike never gets a turn.
+fn model_plan(print: Print, request: Request) -> Plan {
+  var layout = Layout(Cloth { width: request.width, length: request.length, repeat: print.repeat })
+  var sewn = List<Rosette>(), scores = List<Scores>(), dropped = 0
+
+  // Of two that tie, the later sample goes first.
+  var untried = sample(print, request).reversed()
+  loop {
+    index = untried.find_max_by(other => product(scores_after(sewn, other.rosette))) else break
+    best = untried.remove(index)
+    scored = scores_after(sewn, best.rosette)
+    if scored.novelty < 0.02 { continue }
+    if copies.find_block(layout, best.wedge, best.position) is some(block) {
+      expect layout.add(block)
+      sewn.push(best.rosette)
+      scores.push(scored)
+    } else {
+      dropped += 1
+    }
+  }
+
+  Plan { layout, template: request.template, scores, dropped }
+}
+
+fn product(scores: Scores) -> F64 { scores.contrast * scores.variety * scores.novelty }
+
+test "as the cloth runs out, each sample is cut, dropped or passed over as the model says" {
+  print = print_file.parse(each(night_garden, "repeat 5x7\ncircle red at 1,1 radius 1/3"))
+  request = Request { ..usual, length: yard, blocks: 100, samples: 40, seed: each(1..4) }
+  (plan, model) = (make(print, request), model_plan(print, request))
+  expect plan == model
+  expect plan.dropped > 0 and plan.layout.blocks.size > 1
+}
+
 test "five repeats can't supply any rosette" {
   plan =
     make(print_file.parse(night_garden), Request { ..usual, width: 12 * inch, length: 60 * inch })
@@ -53,6 +87,12 @@ test "plain cloth makes one block, since any other would look the same" {
 test "angles are multiples of the step, all the way around" {
   samples = sample(print_file.parse("repeat 6x6"), Request { ..usual, angle_step: 100 })
   expect Set.of(samples.map(each => Int(each.wedge.angle))) == Set.of([0, 100, 200, 300])
+}
+
+test "tips are sampled on every eighth of an inch, all over the repeat" {
+  samples = sample(print_file.parse("repeat 1/2x0.3"), usual)
+  expect Set.of(samples.map(each => Int(each.position.x))) == Set.of([0, 1_250, 2_500, 3_750])
+  expect Set.of(samples.map(each => Int(each.position.y))) == Set.of([0, 1_250, 2_500])
 }
 
 fn outline(cut: Triangle) -> List<Vec2<F64>> {

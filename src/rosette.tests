@@ -27,6 +27,11 @@ test "a black and white pinwheel has half the contrast, since its rings are all 
   expect (rosette_of("rectangle black at 2,1 size 4x3").contrast - 0.5).abs() < 0.001
 }
 
+// In Oklab, red is (0.628, 0.225, 0.126), which is 0.258 from the gray that's as light.
+test "colors that are equally light still contrast by their hue" {
+  expect (rosette_of("ground #888888\n" + stripe("red", 0.5)).contrast - 0.258).abs() < 0.001
+}
+
 test "more colors make more variety" {
   expect rosette_of(stripe("black", 0.5)).variety == 0.5
   expect rosette_of(stripe("black", 0.5) + "rectangle red at 2,1 size 4x3").variety == 0.625
