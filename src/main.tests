@@ -1,3 +1,4 @@
+import system { FakeEnv }
 import server/scenarios { CommandResult, check_concurrent, read_file, run_command, write_file }
 
 const folk_stripe: Str = embed "../prints/folk-stripe.print"
@@ -45,6 +46,36 @@ test "a seed repeats its plan, and another seed gives another" with scenarios {
   })
 }
 
+fn request_for(options: Str) -> Request {
+  line = "plain out {options}"
+  with Env = FakeEnv { arguments: line.words().map(word => copy word) } {
+    cli.read<Options>("kaleidoscope").request()
+  }
+}
+
+test "every option reaches the plan, and has the default that README.md gives" {
+  usual = Request {
+    width: 420_000,
+    length: 720_000,
+    template: Template { side: 40_000, seam: 2_500 },
+    blocks: 12,
+    samples: 3000,
+    angle_step: 5,
+    seed: 1,
+  }
+
+  expect request_for("--yards 2 --size 4") == usual
+  expect request_for("--yards 1-1/2 --size 3 --width 44 --seam 3/8") == Request {
+    ..usual,
+    width: 440_000,
+    length: 540_000,
+    template: Template { side: 30_000, seam: 3_750 },
+  }
+
+  expect request_for("--yards 2 --size 4 --blocks 7 --samples 1000000 --angle-step 30 --seed 9")
+    == Request { ..usual, blocks: 7, samples: 1_000_000, angle_step: 30, seed: 9 }
+}
+
 test "too little cloth is an error, and nothing is saved" with scenarios {
   with_prints(() => {
     expect run_command("stripe out --yards 1/8 --size 4 --samples 30")
@@ -67,7 +98,8 @@ test "mistakes in the print and the options are explained" with scenarios {
 
 test "the pictures are saved in a new folder" with scenarios {
   with_prints(() => {
-    expect run_command("stripe out --yards 1 --size 3 --samples 30 --blocks 2").exit_code == 0
+    result = run_command("stripe out --yards 1 --size 3 --samples 30 --blocks 2")
+    expect result.exit_code == 0 and result.stderr == ""
     expect read_file("out/gallery.svg") is some(saved) and saved.count(`class="piece"`) == 12
     expect read_file("out/cutting-map.svg") is some(map) and map.count(`class="cut"`) == 12
   })

@@ -50,6 +50,12 @@ test "a mistake is reported with its line" {
   expect complaint("repeat 6x6\nground red\n{line}") == "3: {message}"
 }
 
+test "a shape may be right at the limits" {
+  expect figures_in("circle red at 1,1 radius 60").size == 1
+  expect figures_in("flower red at 1,1 radius 1 petals 100").size == 100
+  expect figures_in("flower red at 1,1 radius 1 petals 101") fails InvalidPrint { .. }
+}
+
 test "a print begins with a sound repeat" {
   expect parse(each("", "ground red\nrepeat 6x6")) fails InvalidPrint {
     problem: :repeat_missing,

@@ -127,6 +127,8 @@ def measure_map(cutting_map, cloth):
     # The key says to cut on the solid lines, sew on the dashed ones and put each dot in the middle.
     dashed = [mark for mark in cutting_map.marks if "stroke-dasharray" in mark.attributes]
     assert dashed == cutting_map.of_class("piece")
+    for line in cutting_map.of_class("cut") + dashed:
+        assert line.attributes["stroke"].startswith("#") and line.number("stroke-width") > 0
     disks = {disk for disk, _ in badges(cutting_map)}
     dots = [measure(mark.place()) for mark in cutting_map.of_tag("circle") if mark not in disks]
     assert dots == [piece[0] for piece in pieces]
