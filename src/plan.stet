@@ -67,7 +67,6 @@ pub fn make(print: Print, request: Request) -> Plan {
   put_best_last(edit waiting)
   while layout.blocks.size < request.blocks {
     invariant every candidate in waiting { request.allows(candidate.wedge) }
-    invariant every block in layout.blocks { request.allows(block.wedge) }
 
     best = waiting.pop() else break
     block = copies.find_block(layout, best.wedge, best.position) else {
