@@ -28,6 +28,8 @@
 - A run replaces the two pictures in its folder. If no block fits, it leaves the folder alone.
 - Runs that share a folder take turns to save. One that's cut short may leave a gallery with no map.
 - The same print, options and seed always give the same plan.
+- Measurements are rounded to 0.0001 inch as they're read, so a repeat of 1/3 is 0.3333, and its
+  error adds up along the cloth. The list rounds corners to 0.001 inch.
 - A cut's tip is on an eighth of an inch, measured within the repeat.
 - A print with no `ground` is white. Colors have to be opaque.
 - A measurement is at most 250 yards, and a triangle's side is at least 1/4 inch. A shape may span up

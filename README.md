@@ -62,15 +62,35 @@ find the most that could be packed in.
 
 ## What's proved, and what's tested
 
-Every block is checked as it's added to the plan, and it's proved that in any plan that results:
+It's proved, of any plan that the command writes:
 
+- It's for the width, length, repeat, size, seam and angle step that were read from your options and
+  your print, and has no more blocks than you asked for. Reading them is only tested.
 - Each block has exactly six cuts, and each is the same triangle slid across the cloth, never
   mirrored.
-- The six come from the same position in the repeat, at every point and not just at their tips.
-- Every cut lies on the cloth, and no point is inside two cuts. Lengths are exact to 0.0001 inch.
-- A block that's refused leaves no cuts behind.
+- Every cut, where it lies on the cloth, has at least the whole seam allowance outside its sewing
+  line on all three sides, at any size and angle. That the sewing line's sides measure `--size`, and
+  that the allowance isn't too wide, are only tested.
 
-The seam allowance is checked on all three sides of every triangle, as the program runs.
+These rules are checked on every run, as each block is added, and the program would stop if the
+search broke one. It's proved that in a plan that passes the check:
 
-The rest is only tested: that the search finds six copies when there are six (against an exhaustive
-search), reading the print, the scores, and that the pictures and the list show the planned cuts.
+- A block's six cuts are whole repeats apart, so they match at every point.
+- Every cut lies on the cloth, and no two share even a sliver of it, though they may touch.
+
+It's also proved that a block that fails the check leaves no cuts behind. The proofs end at the plan,
+whose lengths are whole numbers of 0.0001 inch. They don't say that a plan will be found.
+
+The rest is only tested:
+
+- **The search** finds six copies when there are six, against an exhaustive search. NOTES.md has the
+  exception, for very fine prints.
+- **The choice** of which rosettes to cut and to drop agrees with a plain model, and the scores agree
+  with worked examples.
+- **The pictures and the list** show the planned cuts. test/pictures.py runs the built program, reads
+  each cut off the map's own rulers, and measures the rules again. It checks that no block in the
+  gallery is mirrored, and that numbers, colors and scores match everywhere. In each run's first 12
+  blocks, it compares the print that's drawn with a separate model of the one that was described,
+  and with the listed variety and novelty. It reads the SVG itself, and uses no browser.
+- **A folder** never holds one plan's gallery and another's map, after two runs at once, a kill, a
+  power loss or a failing disk.
