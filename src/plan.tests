@@ -80,6 +80,12 @@ test "five repeats can't supply any rosette" {
   expect plan.layout.blocks.is_empty() and plan.dropped == usual.samples
 }
 
+// An inch has eight positions each way, and there's one angle.
+test "a small repeat's 64 rosettes are each dropped once" {
+  request = Request { ..usual, length: inch, samples: 100, angle_step: 360 }
+  expect make(print_file.parse("repeat 1x1"), request).dropped == 64
+}
+
 test "plain cloth makes one block, since any other would look the same" {
   expect make(print_file.parse("repeat 6x6"), usual).layout.blocks.size == 1
 }
