@@ -101,6 +101,23 @@ test "tips are sampled on every eighth of an inch, all over the repeat" {
   expect Set.of(samples.map(each => Int(each.position.y))) == Set.of([0, 1_250, 2_500])
 }
 
+test "as many different rosettes are sampled as were asked for, or all there are" (seed: u32) {
+  var rng = random.new(seed)
+  print = print_file.parse("repeat {rng.between(1, 9)}/16x{rng.between(1, 9)}/16")
+  request = Request { ..usual, samples: rng.between(1, 40), angle_step: rng.between(45, 360), seed }
+
+  var possible = Set<(Int, Point)>()
+  for angle in 0..360 by request.angle_step {
+    for x in 0..print.repeat.width by inch / 8 {
+      for y in 0..print.repeat.height by inch / 8 { possible.add((angle, Point { x, y })) }
+    }
+  }
+
+  sampled = sample(print, request).map(each => (Int(each.wedge.angle), each.position))
+  expect Set.of(sampled).size == sampled.size and possible.has_all(Set.of(sampled))
+  expect sampled.size == min(request.samples, possible.size)
+}
+
 fn outline(cut: Triangle) -> List<Vec2<F64>> {
   cut.corners().map(corner => vec2(length.to_inches(corner.x), length.to_inches(corner.y)))
 }
