@@ -30,6 +30,7 @@
 - The same print, options and seed always give the same plan.
 - Measurements are rounded to 0.0001 inch as they're read, so a repeat of 1/3 is 0.3333, and its
   error adds up along the cloth. The list rounds corners to 0.001 inch.
+- No position and angle is sampled twice. If there are fewer than `--samples`, all are taken.
 - A cut's tip is on an eighth of an inch, measured within the repeat.
 - A print with no `ground` is white. Colors have to be opaque.
 - A measurement is at most 250 yards, and a triangle's side is at least 1/4 inch. A shape may span up

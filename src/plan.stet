@@ -83,23 +83,25 @@ pub fn make(print: Print, request: Request) -> Plan {
   Plan { layout, template: request.template, scores, dropped }
 }
 
+// No two samples are the same. If the print has too few positions and angles, this takes them all.
 fn sample(print: Print, request: Request) -> List<Candidate> {
   claim every candidate in result { request.allows(candidate.wedge) }
 
-  var rng = random.new(request.seed)
-  List.filled_by(request.samples, _ => {
-    wedge = Wedge(request.template, multiple_below(edit rng, request.angle_step, 360))
-    position = Point {
-      x: multiple_below(edit rng, position_step, print.repeat.width),
-      y: multiple_below(edit rng, position_step, print.repeat.height),
-    }
+  angles = Int(360).ceil_div(request.angle_step)
+  columns = print.repeat.width.ceil_div(position_step)
+  rows = print.repeat.height.ceil_div(position_step)
+  var rng = random.new(request.seed), seen = Set<(Int, Point)>(), samples = List<Candidate>()
+  while samples.size < min(request.samples, angles * columns * rows) {
+    angle = rng.below(angles) * request.angle_step
+    position = Point { x: rng.below(columns) * position_step, y: rng.below(rows) * position_step }
+    if not seen.add((angle, position)) { continue }
 
-    Candidate { wedge, position, rosette: Rosette(print, wedge.finished.moved(position)) }
-  })
-}
+    wedge = Wedge(request.template, angle)
+    rosette = Rosette(print, wedge.finished.moved(position))
+    samples.push(Candidate { wedge, position, rosette })
+  }
 
-fn multiple_below(edit rng: random.Rng, step: Int, limit: Int) -> Int {
-  rng.below(limit.ceil_div(step)) * step
+  samples
 }
 
 fn put_best_last(edit candidates: List<Candidate>) {
