@@ -2,6 +2,7 @@
 import ./geometry { Point, Triangle, are_apart }
 import ./layout { Block, Cloth, Layout, cuts_per_block }
 import ./length { Extent }
+import ./packing
 import ./wedge { Wedge }
 
 // Returns a block whose tips are all at this position in the repeat, or none if six won't fit.
@@ -9,11 +10,10 @@ import ./wedge { Wedge }
 pub fn find_block(layout: Layout, wedge: Wedge, position: Point) -> Block? {
   claim if result is some(block) { block.wedge == wedge }
 
-  cuts = try find_cuts(layout, wedge.cut, position)
-  Block(wedge, cuts.map(cut => cut.tip))
+  Block(wedge, try find_tips(layout, wedge.cut, position))
 }
 
-fn find_cuts(layout: Layout, shape: Triangle, position: Point) -> List<Triangle>? {
+fn find_tips(layout: Layout, shape: Triangle, position: Point) -> List<Point>? {
   cloth = layout.cloth
   top_row = top_row_of_copies(cloth, shape, position)
   if top_row.is_empty() { return none }
@@ -21,7 +21,7 @@ fn find_cuts(layout: Layout, shape: Triangle, position: Point) -> List<Triangle>
   reach = shape.bounds()
   marked = layout.cuts()
   height = cloth.repeat.height
-  var free = List<Triangle>(), chosen = List<Triangle>()
+  var free = List<Point>(), chosen = List<Triangle>()
   for top in 0..=cloth.length by spacing(height, reach.bottom - reach.top) {
     nearby = marked.filter(cut => {
       cut.bounds().bottom > top + reach.top and cut.bounds().top < top + height + reach.bottom
@@ -30,15 +30,15 @@ fn find_cuts(layout: Layout, shape: Triangle, position: Point) -> List<Triangle>
     for first in top_row {
       cut = first.moved(Point { x: 0, y: top })
       if not cloth.holds(cut) or not is_clear_of(cut, nearby) { continue }
-      free.push(cut)
+      free.push(cut.tip)
       if is_clear_of(cut, chosen) { chosen.push(cut) }
-      if chosen.size == cuts_per_block { return chosen }
+      if chosen.size == cuts_per_block { return chosen.map(each => each.tip) }
     }
   }
 
   // Copies overlap each other if they're larger than the repeat, and then taking each one that
   // fits can miss a set of six.
-  choose_apart(free, cuts_per_block)
+  packing.choose_apart(shape, free, cuts_per_block)
 }
 
 // Returns the highest copy in each column of repeats that has room for one between the edges.
@@ -65,21 +65,4 @@ fn spacing(repeat_size: Extent, cut_size: Int) -> Int {
 
 fn is_clear_of(cut: Triangle, others: [Triangle]) -> Bool {
   others.all(other => are_apart(cut, other))
-}
-
-// Returns the earliest `count` of the cuts that don't overlap, or none if there's no such set.
-fn choose_apart(cuts: [Triangle], count: Size) -> List<Triangle>? {
-  if count == 0 { return List<Triangle>() }
-
-  var dead_ends = List<Triangle>()
-  for index, first in cuts {
-    rest = cuts[index + 1..].filter(cut => are_apart(first, cut))
-
-    // If an earlier choice left all of these free and still failed, this one would fail too.
-    if dead_ends.any(earlier => is_clear_of(earlier, rest)) { continue }
-    if choose_apart(rest, count - 1) is some(others) { return [first] + others }
-    dead_ends.push(first)
-  }
-
-  none
 }

@@ -30,12 +30,6 @@ test "a block needs cloth up to the last thread of its seam allowance" {
   expect find_block(layout_of(needed - 1), small, at(2, 1)) is none
 }
 
-test "the first copy is passed over if it's in the way of two others" {
-  cuts = [at(2, 0), at(0, 0), at(4, 0)].map(tip => small.cut.moved(tip))
-  expect choose_apart(cuts, 2) == [cuts[1], cuts[2]]
-  expect choose_apart(cuts, 3) is none
-}
-
 // The model tries a tip at every whole inch of the cloth, and then every set of those that fit.
 fn model_free_cuts(layout: Layout, wedge: Wedge, position: Point) -> List<Triangle> {
   var free = List<Triangle>()
