@@ -30,6 +30,15 @@ test "a block needs cloth up to the last thread of its seam allowance" {
   expect find_block(layout_of(needed - 1), small, at(2, 1)) is none
 }
 
+// The cut is 4.215 inches tall and points down, so only one row of its copies is on this strip.
+test "a strip of quarter-inch gingham supplies the six copies that it holds" {
+  repeat = Repeat { width: inch / 4, height: inch / 4 }
+  layout = Layout(Cloth { width: 42 * inch, length: 45_000, repeat })
+  wedge = Wedge(Template { side: 4 * inch, seam: inch / 4 }, 180)
+  expect tips(find_block(layout, wedge, Point { x: 0, y: inch / 8 }))
+    == List.filled_by(6, index => Point { x: 25_000 + 5 * inch * index, y: 43_750 })
+}
+
 // The model tries a tip at every whole inch of the cloth, and then every set of those that fit.
 fn model_free_cuts(layout: Layout, wedge: Wedge, position: Point) -> List<Triangle> {
   var free = List<Triangle>()
