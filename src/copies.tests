@@ -85,6 +85,41 @@ test "a block is found exactly when the remaining cloth can supply six" (seed: u
   }
 }
 
+// Returns six copies that don't overlap, each from the highest free repeat in a random column.
+fn scattered_tips(edit rng: random.Rng, repeat: Repeat, shape: Triangle) -> List<Point> {
+  var placed = List<Point>()
+  for _ in 0..6 {
+    column = rng.below(6 * inch / repeat.width)
+    var tip = Point { x: column * repeat.width, y: column * repeat.drop % repeat.height }
+    while not placed.all(other => are_apart(shape.moved(tip), shape.moved(other))) {
+      tip.y += repeat.height
+    }
+
+    placed.push(tip)
+  }
+
+  placed
+}
+
+// The cut spans from 2 to 127 repeats each way.
+test "six copies are found on cloth that was trimmed to just hold six" (seed: u32) {
+  var rng = random.new(seed)
+  wedge = Wedge(small.template, rng.below(360))
+  reach = wedge.cut.bounds()
+  width = (reach.right - reach.left).ceil_div(rng.between(2, 127))
+  height = (reach.bottom - reach.top).ceil_div(rng.between(2, 127))
+  repeat = Repeat { width, height, drop: rng.below(height) }
+
+  cuts = scattered_tips(edit rng, repeat, wedge.cut).map(tip => wedge.cut.moved(tip))
+  xs = cuts.flat_map(cut => cut.corners().map(corner => corner.x)).sorted()
+  ys = cuts.flat_map(cut => cut.corners().map(corner => corner.y)).sorted()
+  cloth = Cloth { width: xs[xs.size - 1] - xs[0], length: ys[ys.size - 1] - ys[0], repeat }
+  position = repeat.position(cuts[0].tip.moved(Point { x: -xs[0], y: -ys[0] }))
+
+  var layout = Layout(cloth)
+  expect find_block(layout, wedge, position) is some(block) and layout.add(block)
+}
+
 test "on a fine print, the copies that are tried still follow the drop" (seed: u32) {
   var rng = random.new(seed)
   height = rng.between(1, inch / 8)
