@@ -20,7 +20,7 @@
 ## Other rules
 - Cuts may touch. Each has about 0.0002 inch of extra allowance, so rounding can't leave it short.
 - A rosette is dropped only if no six of its copies fit. The exception is a print so fine that a cut
-  spans 16 repeats or more, where copies are tried only about every eighth of a cut.
+  spans 128 repeats or more, where copies are tried only about every 64th of a cut.
 - Cuts that have been chosen are never moved to make room for a later rosette.
 - A rosette with a novelty under 2 is passed over as a look-alike, and isn't counted as dropped. So
   plain cloth gives one block.

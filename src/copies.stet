@@ -19,13 +19,14 @@ fn find_tips(layout: Layout, shape: Triangle, position: Point) -> List<Point>? {
   if top_row.is_empty() { return none }
 
   reach = shape.bounds()
-  marked = layout.cuts()
   height = cloth.repeat.height
+  var ahead = layout.cuts().sorted_by(cut => -cut.bounds().top), nearby = List<Triangle>()
   var free = List<Point>(), chosen = List<Triangle>()
   for top in 0..=cloth.length by spacing(height, reach.bottom - reach.top) {
-    nearby = marked.filter(cut => {
-      cut.bounds().bottom > top + reach.top and cut.bounds().top < top + height + reach.bottom
-    })
+    // Only the marked cuts that reach into this row can be in its way.
+    reached = ahead.partition_point(cut => cut.bounds().top >= top + height + reach.bottom)
+    nearby.append(ahead.split_off(reached))
+    nearby.retain(cut => cut.bounds().bottom > top + reach.top)
 
     for first in top_row {
       cut = first.moved(Point { x: 0, y: top })
@@ -58,9 +59,9 @@ fn top_row_of_copies(cloth: Cloth, shape: Triangle, position: Point) -> List<Tri
 }
 
 // Returns how far apart to try copies. That's every repeat, unless the print is so fine that a cut
-// spans 16 or more, and would overlap too many of its own copies to search among.
+// spans 128 or more, and would overlap too many of its own copies to search among.
 fn spacing(repeat_size: Extent, cut_size: Int) -> Int {
-  max(cut_size / (8 * repeat_size), 1) * repeat_size
+  max(cut_size / (64 * repeat_size), 1) * repeat_size
 }
 
 fn is_clear_of(cut: Triangle, others: [Triangle]) -> Bool {

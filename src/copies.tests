@@ -122,8 +122,9 @@ test "six copies are found on cloth that was trimmed to just hold six" (seed: u3
 
 test "on a fine print, the copies that are tried still follow the drop" (seed: u32) {
   var rng = random.new(seed)
-  height = rng.between(1, inch / 8)
-  repeat = Repeat { width: rng.between(1, inch / 8), height, drop: rng.below(height) }
+  coarsest = each(inch / 8, inch / 64)
+  height = rng.between(1, coarsest)
+  repeat = Repeat { width: rng.between(1, coarsest), height, drop: rng.below(height) }
   var layout = Layout(Cloth { width: 18 * inch, length: 36 * inch, repeat })
   for _ in 0..3 {
     position = Point { x: rng.below(repeat.width), y: rng.below(height) }
@@ -134,8 +135,11 @@ test "on a fine print, the copies that are tried still follow the drop" (seed: u
   }
 }
 
+// Six fit in 8 inches if they're staggered. In 6, each quarter of the tips' room holds only one.
 test "the finest repeat is searched quickly, whether or not six fit" {
-  (width, fits) = each((42 * inch, true), (8 * inch, false))
-  cloth = Cloth { width, length: 6 * inch, repeat: Repeat { width: 1, height: 1 } }
-  expect (find_block(Layout(cloth), small, geometry.origin) is not none) == fits
+  (width, fits) = each((42 * inch, true), (8 * inch, true), (6 * inch, false))
+  var layout = Layout(Cloth { width, length: 6 * inch, repeat: Repeat { width: 1, height: 1 } })
+  found = find_block(layout, small, geometry.origin)
+  expect (found is not none) == fits
+  if found is some(block) { expect layout.add(block) }
 }

@@ -26,6 +26,7 @@ def close_in_on_largest_size(repeat, width, yards):
 
 
 assert not fits("3/4x3/4", width=42, yards=0.5, size=10.25)
+assert fits("1/2x1/2", width=42, yards=0.5, size=10)
 
 close_in_on_largest_size("1x1 drop 1/3", width=42, yards=0.5)
 close_in_on_largest_size("1/2x1/2", width=21, yards=0.5)
