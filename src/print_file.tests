@@ -56,6 +56,10 @@ test "a shape may be right at the limits" {
   expect figures_in("flower red at 1,1 radius 1 petals 101") fails InvalidPrint { .. }
 }
 
+test "a long, thin ellipse fits in a long, thin repeat" {
+  expect complaint("repeat 12x1/2\nellipse red at 6,1/4 size 11x1/4") == "none"
+}
+
 test "a print begins with a sound repeat" {
   expect parse(each("", "ground red\nrepeat 6x6")) fails InvalidPrint {
     problem: :repeat_missing,
