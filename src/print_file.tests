@@ -1,3 +1,5 @@
+import random
+
 const night_garden: Str = embed "../prints/night-garden.print"
 const folk_stripe: Str = embed "../prints/folk-stripe.print"
 
@@ -58,6 +60,24 @@ test "a shape may be right at the limits" {
 
 test "a long, thin ellipse fits in a long, thin repeat" {
   expect complaint("repeat 12x1/2\nellipse red at 6,1/4 size 11x1/4") == "none"
+}
+
+test "a shape is refused only if it spans more than 20 repeats, across or down" (seed: u32) {
+  var rng = random.new(seed)
+
+  // These are tenths of an inch, which floats can't hold exactly.
+  (width, height) = (rng.between(1, 120), rng.between(1, 120))
+  across = each(width, 20 * width, 20 * width + 1)
+  down = each(height, 20 * height, 20 * height + 1)
+  turn = 90 * rng.between(-4, 4)
+  size = if turn % 180 == 0 { "{across}/10x{down}/10" } else { "{down}/10x{across}/10" }
+  place = "at {rng.below(120)}/10,{rng.below(120)}/10 size {size} turn {turn}"
+
+  is_allowed = across <= 20 * width and down <= 20 * height
+  for kind in ["rectangle", "leaf", "ellipse"] {
+    expect complaint("repeat {width}/10x{height}/10\n{kind} red {place}")
+      == if is_allowed { "none" } else { "2: this shape spans more than 20 repeats" }
+  }
 }
 
 test "a print begins with a sound repeat" {
