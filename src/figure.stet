@@ -50,10 +50,14 @@ pub fn flower(center: Vector, radius: F64, petals: Size, angle: F64) -> List<Fig
   })
 }
 
-// Returns an area that holds the whole figure.
+// Returns the smallest area that holds the whole figure.
 pub fn Figure.area(self) -> Area {
   match self {
-    :ellipse(center, radii, _) => area_around([center], max(radii.x, radii.y))
+    :ellipse(center, radii, angle) => {
+      (first, second) = (turned(vec2(radii.x, 0.0), angle), turned(vec2(0.0, radii.y), angle))
+      reach = vec2(first.x.hypot(second.x), first.y.hypot(second.y))
+      Area { low: center - reach, high: center + reach }
+    }
     :polygon(corners) => area_around(corners, 0.0)
     :line(points, width) => area_around(points, width / 2.0)
   }

@@ -11,6 +11,16 @@ test "ellipses, rectangles and leaves turn clockwise" {
   expect not figure.covers(vec2(6.5, 6.5)) and not figure.covers(vec2(6.0, 4.0))
 }
 
+test "an ellipse's area just holds its outline, at any angle" (angle: u16, width: u8, height: u8) {
+  radii = vec2(F64(width) + 1.0, F64(height) + 1.0) / 100.0
+  outline = List.filled_by(360, step => {
+    middle + turned(turned(vec2(1.0, 0.0), F64(step)).times(radii), F64(angle))
+  })
+
+  (area, traced) = (Figure.ellipse(middle, radii, F64(angle)).area(), area_around(outline, 0.0))
+  expect (area.low - traced.low).length() < 0.0002 and (area.high - traced.high).length() < 0.0002
+}
+
 test "stars and flowers point up, and have gaps between their points" {
   figures = each(flower(middle, 2.0, 5, 0.0), List.filled(1, star(middle, 2.0, 5, 0.0)))
   expect figures.any(figure => figure.covers(vec2(5.0, 3.1)))

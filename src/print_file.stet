@@ -93,8 +93,11 @@ fn Draft.add_line(edit self, first_word: Str, words: [Str]) {
 
 fn is_too_large(figure: Figure, repeat: Repeat) -> Bool {
   area = figure.area()
-  repeats = (area.high - area.low).over(vec2(to_inches(repeat.width), to_inches(repeat.height)))
-  repeats.max_abs_component() > max_repeats_per_shape
+
+  // In whole units, so that a float's error can't put a shape that's at the limit over it.
+  size = (area.high - area.low) * F64(inch)
+  size.x.round() > max_repeats_per_shape * F64(repeat.width)
+    or size.y.round() > max_repeats_per_shape * F64(repeat.height)
 }
 
 fn parse_repeat(words: [Str]) -> Repeat {
