@@ -6,6 +6,12 @@
 - **Is "variety" within a rosette, or among the blocks?** Both are scored.
 - **Where in the repeat does the cloth begin?** The spec doesn't say, so the repeat is described
   from the top left corner of the usable cloth.
+- **Must a repeat such as 1/3 inch be exact?** It's rounded, so a block's cuts can be 0.005 inch out
+  of step on 2 yards, and 0.02 on 15. The alternatives are to refuse it, or to keep exact fractions.
+- **Must the search be exact on the very finest prints?** Where a cut spans 128 repeats or more, a
+  rosette that only just fits may be dropped. The alternative is to refuse such a print.
+- **If none of the samples fits, should more be tried?** They aren't. So on barely enough cloth, a
+  run may say that no rosette fits, where another seed or more samples would find one.
 
 ## Rules that must always hold
 1. Every block has exactly six cuts.
@@ -33,5 +39,6 @@
 - No position and angle is sampled twice. If there are fewer than `--samples`, all are taken.
 - A cut's tip is on an eighth of an inch, measured within the repeat.
 - A print with no `ground` is white. Colors have to be opaque.
-- A measurement is at most 250 yards, and a triangle's side is at least 1/4 inch. A shape may span up
-  to 20 repeats, and a star or a flower has 3 to 100 points or petals.
+- A measurement is at most 250 yards, and a triangle's side is at least 1/4 inch. A shape, or each of
+  a flower's petals, may span up to 20 repeats each way. A star or a flower has 3 to 100 points or
+  petals.

@@ -83,8 +83,9 @@ whose lengths are whole numbers of 0.0001 inch. They don't say that a plan will 
 
 The rest is only tested:
 
-- **The search** finds six copies when there are six, against an exhaustive search. NOTES.md has the
-  exception, for very fine prints.
+- **The search** finds six copies when there are six, against an exhaustive search and on cloth
+  that's trimmed to just hold six. It may miss a tight fit if a cut spans 128 repeats or more.
+  test/tight_cloth.py checks that it answers in seconds when the cloth is nearly enough.
 - **The choice** of which rosettes to cut and to drop agrees with a plain model, and the scores agree
   with worked examples.
 - **The pictures and the list** show the planned cuts. test/pictures.py runs the built program, reads
