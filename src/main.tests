@@ -84,6 +84,15 @@ test "too little cloth is an error, and nothing is saved" with scenarios {
   })
 }
 
+test "if more samples would find a block, the refusal suggests them" with scenarios {
+  with_prints(() => {
+    command = "stripe out --yards 1/4 --size 2 --width 22"
+    unlucky = run_command("{command} --samples 1")
+    expect unlucky.exit_code == 1 and run_command("{command} --samples 300").exit_code == 0
+    expect unlucky.stderr.contains("more --samples")
+  })
+}
+
 test "mistakes in the print and the options are explained" with scenarios {
   (command, message) = each(
     ("typo out --yards 1 --size 4", "typo:2: 'rde' isn't an opaque color, such as navy or #1b2a49"),
