@@ -11,7 +11,7 @@
 - **Must the search be exact on the very finest prints?** Where a cut spans 128 repeats or more, a
   rosette that only just fits may be dropped. The alternative is to refuse such a print.
 - **If none of the samples fits, should more be tried?** They aren't. So on barely enough cloth, a
-  run may say that no rosette fits, where another seed or more samples would find one.
+  run may find nothing where another seed would find a block. Its message suggests more samples.
 
 ## Rules that must always hold
 1. Every block has exactly six cuts.

@@ -131,7 +131,10 @@ fn main() -> u8 {
   options = cli.read<Options>("kaleidoscope") catch e { return cli.report(e) }
   run(options) catch failure {
     return match failure {
-      :nothing_fits => complain(1, "no rosette fits six times: try more yards or a smaller size")
+      :nothing_fits => complain(
+        1,
+        "no sampled rosette fits six times: try more --samples, more yards or a smaller size",
+      )
       :bad_input(message) => complain(2, message)
       :write_failed(message) => complain(3, message)
     }

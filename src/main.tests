@@ -78,8 +78,10 @@ test "every option reaches the plan, and has the default that README.md gives" {
 
 test "too little cloth is an error, and nothing is saved" with scenarios {
   with_prints(() => {
-    expect run_command("stripe out --yards 1/8 --size 4 --samples 30")
-      == refused(1, "no rosette fits six times: try more yards or a smaller size")
+    expect run_command("stripe out --yards 1/8 --size 4 --samples 30") == refused(
+      1,
+      "no sampled rosette fits six times: try more --samples, more yards or a smaller size",
+    )
     expect read_file("out/gallery.svg") is none
   })
 }

@@ -12,7 +12,7 @@ def fits(repeat, width, yards, size):
     options = [f"--width={width}", f"--yards={yards}", f"--size={size}"]
     command = [os.environ["PROGRAM"], "dots", "quilt", *options]
     result = subprocess.run(command, capture_output=True, timeout=SECONDS_PER_RUN)
-    assert result.returncode == 0 or b"no rosette fits" in result.stderr, result
+    assert result.returncode == 0 or b"no sampled rosette fits" in result.stderr, result
     return result.returncode == 0
 
 
