@@ -1,17 +1,7 @@
 # Notes
 
 ## Open questions
-- **Is the triangle's size its side or its height?** It's taken as the side of the finished
-  triangle, without the seam allowance. The triangle is equilateral, so a block is a hexagon.
-- **Is "variety" within a rosette, or among the blocks?** Both are scored.
-- **Where in the repeat does the cloth begin?** The spec doesn't say, so the repeat is described
-  from the top left corner of the usable cloth.
-- **Must a repeat such as 1/3 inch be exact?** It's rounded, so a block's cuts can be 0.005 inch out
-  of step on 2 yards, and 0.02 on 15. The alternatives are to refuse it, or to keep exact fractions.
-- **Must the search be exact on the very finest prints?** Where a cut spans 128 repeats or more, a
-  rosette that only just fits may be dropped. The alternative is to refuse such a print.
-- **If none of the samples fits, should more be tried?** They aren't. So on barely enough cloth, a
-  run may find nothing where another seed would find a block. Its message suggests more samples.
+None.
 
 ## Rules that must always hold
 1. Every block has exactly six cuts.
@@ -22,22 +12,34 @@
 6. A rosette is dropped if the remaining cloth can't supply all six cuts, and then it uses no cloth.
 7. The gallery shows what the cuts on the map make when they're sewn, so a folder never holds one
    plan's gallery and another's map.
+8. A stacked block has one cut from each layer, at the same place in each, wholly inside one strip.
+9. Whichever corner goes to the middle, the six cuts match, aren't mirrored, have their whole
+   allowance and overlap nothing.
+10. The yards that a stack says to buy are enough, and an eighth less isn't.
 
 ## Other rules
+- Triangles are equilateral, so a block is a hexagon.
 - Cuts may touch. Each has about 0.0002 inch of extra allowance, so rounding can't leave it short.
+  With `--height`, that comes out of the finished triangle. The side that's shown, and held to
+  `--size`'s limits, is the one without the extra.
+- If none of the samples fits, no more are tried, and the message suggests more samples.
 - A rosette is dropped only if no six of its copies fit. The exception is a print so fine that a cut
   spans 128 repeats or more, where copies are tried only about every 64th of a cut.
 - Cuts that have been chosen are never moved to make room for a later rosette.
-- A rosette with a novelty under 2 is passed over as a look-alike, and isn't counted as dropped. So
-  plain cloth gives one block.
+- A sampled rosette with a novelty under 2 is passed over as a look-alike, and isn't counted as
+  dropped. So plain cloth gives one block, unless it's stacked.
+- A strip holds as many triangles as true 60° cuts would give. Rounding doesn't add up along it.
+- A pile's corners are compared by their unrounded scores. Products within a billionth of each
+  other's size are a tie.
 - Finding fewer blocks than were asked for is a success, with a message on standard error.
 - A run replaces the two pictures in its folder. If no block fits, it leaves the folder alone.
 - Runs that share a folder take turns to save. One that's cut short may leave a gallery with no map.
 - The same print, options and seed always give the same plan.
 - Measurements are rounded to 0.0001 inch as they're read, so a repeat of 1/3 is 0.3333, and its
-  error adds up along the cloth. The list rounds corners to 0.001 inch.
+  error adds up along the cloth. The list rounds corners, the cut's height, and the ends of layers
+  and strips to 0.001 inch.
 - No position and angle is sampled twice. If there are fewer than `--samples`, all are taken.
-- A cut's tip is on an eighth of an inch, measured within the repeat.
+- A sampled cut's tip is on an eighth of an inch, measured within the repeat.
 - A print with no `ground` is white. Colors have to be opaque.
 - A measurement is at most 250 yards, and a triangle's side is at least 1/4 inch. A shape, or each of
   a flower's petals, may span up to 20 repeats each way. A star or a flower has 3 to 100 points or
