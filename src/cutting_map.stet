@@ -78,7 +78,7 @@ fn ruler_label(inches: Int, x: F64, y: F64) -> Html {
   "<text x='{x}' y='{y}' dy='0.35em'>{inches}</text>\n"
 }
 
-// The seam allowance is filled with the block's color, and the rest shows the print.
+// The whole cut shows the print, and its seam allowance is tinted with the block's color.
 fn marked_cut(block_index: Size, block: Block, cut_index: Size) -> Html {
   (cut, piece) = (block.cuts[cut_index], block.piece(cut_index))
   color = svg.hex(svg.block_color(block_index))
@@ -86,7 +86,8 @@ fn marked_cut(block_index: Size, block: Block, cut_index: Size) -> Html {
   marks = on_cloth("""
     <g stroke="#332e29" stroke-width="0.04" stroke-linejoin="round">
     <title>Block {block_index + 1}, with its tip at {report.place(cut.tip)}</title>
-    <polygon class="cut" points="{svg.points(cut)}" fill="{color}"/>
+    <polygon class="allowance" points="{svg.points(cut)}" fill="url(#print)" stroke="none"/>
+    <polygon class="cut" points="{svg.points(cut)}" fill="{color}" fill-opacity="0.4"/>
     <polygon class="piece" points="{svg.points(piece)}" fill="url(#print)" stroke-dasharray="0.15"/>
     <circle cx="{to_inches(piece.tip.x)}" cy="{to_inches(piece.tip.y)}"
       r="{min(0.14, side / 12.0)}" fill="white"/></g>

@@ -205,6 +205,17 @@ def check_rosettes(picture, pieces, fabric):
     return rosettes
 
 
+def check_allowances(cutting_map, cuts, fabric):
+    """In the first 12 blocks, the print shows right up to the knife lines."""
+    for mark, cut in list(zip(cutting_map.of_class("allowance"), cuts, strict=True))[:72]:
+        assert mark.outline() == cut
+        check_colors(cutting_map, mark, cut, fabric, slice(-16, None))
+        middle = sum(mark.corners()) / 3
+        for start, end in edges(mark.corners()):
+            on_top = cutting_map.top_mark(middle + 0.99 * ((3 * start + end) / 4 - middle))
+            assert on_top.attributes["class"] in ("allowance", "piece"), cut
+
+
 def check_scores(listing, rosettes):
     """The rosettes that are shown are the ones that were scored."""
     scores = re.findall(r"variety (\d+), novelty (\d+)", listing)
@@ -244,6 +255,7 @@ def check(path, **options):
     [faded] = cutting_map.of_class("cloth")
     check_colors(cutting_map, faded, [0, cloth.real, cloth], fabric, slice(None))
     check_rosettes(cutting_map, pieces, fabric)
+    check_allowances(cutting_map, cuts, fabric)
     check_scores(listing, check_rosettes(gallery, pieces, fabric))
     return len(cuts) // 6
 

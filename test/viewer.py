@@ -14,7 +14,7 @@ SHAPES = {"rect", "circle", "ellipse", "polygon", "polyline", "path", "text"}
 ATTRIBUTES = set("""
     class transform x y dy width height cx cy r rx ry points d fill opacity stroke stroke-width
     stroke-opacity stroke-dasharray stroke-linecap stroke-linejoin font-family font-size font-weight
-    text-anchor
+    text-anchor fill-opacity
 """.split())
 
 
@@ -117,8 +117,10 @@ class Mark:
         return [self.transform.apply(corner) for corner in self.outline()]
 
     def paint_at(self, point):
-        """Returns the paint at a point of the page, or None. Outlines and text are left out."""
+        """Returns the paint at a point of the page, or None. Outlines, text and tints don't count."""
         point, style = self.transform.undo(point), self.attributes
+        if float(style.get("fill-opacity", 1)) < 0.5:
+            return None
         match self.tag:
             case "polyline":
                 assert style["fill"] == "none"
@@ -144,6 +146,7 @@ def marks_in(group, inherited, outer=Transform()):
         tag = element.tag.removeprefix("{http://www.w3.org/2000/svg}")
         assert ATTRIBUTES.issuperset(element.attrib), element.attrib
         assert "opacity" not in element.attrib or element.get("class") == "cloth", element.attrib
+        assert "fill-opacity" not in element.attrib or element.get("class") == "cut", element.attrib
         attributes = inherited | element.attrib
         transform = parse_transform(element.get("transform", ""), outer)
         if tag == "g":
