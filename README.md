@@ -17,7 +17,8 @@ a web browser.
 | Option | Meaning | Default |
 |-|-|-|
 | `--yards` | the cloth's length | required |
-| `--size` | the side of a finished triangle, in inches | required |
+| `--size` | the side of a finished triangle, in inches | this or `--height` |
+| `--height` | the height of a cut triangle with its allowances, in inches | this or `--size` |
 | `--width` | the cloth's width inside its selvages, in inches | 42 |
 | `--seam` | the seam allowance, in inches | 1/4 |
 | `--blocks` | the most blocks to cut | 12 |

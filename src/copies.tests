@@ -3,7 +3,7 @@ import ./length { inch }
 import ./repeat { Repeat }
 import ./wedge { Template }
 
-const small = Wedge(Template { side: 2 * inch, seam: inch / 4 }, 0)
+const small = Wedge(Template { size: :side(2 * inch), seam: inch / 4 }, 0)
 
 fn at(x: Int, y: Int) -> Point { Point { x: x * inch, y: y * inch } }
 
@@ -34,7 +34,7 @@ test "a block needs cloth up to the last thread of its seam allowance" {
 test "a strip of quarter-inch gingham supplies the six copies that it holds" {
   repeat = Repeat { width: inch / 4, height: inch / 4 }
   layout = Layout(Cloth { width: 42 * inch, length: 45_000, repeat })
-  wedge = Wedge(Template { side: 4 * inch, seam: inch / 4 }, 180)
+  wedge = Wedge(Template { size: :side(4 * inch), seam: inch / 4 }, 180)
   expect tips(find_block(layout, wedge, Point { x: 0, y: inch / 8 }))
     == List.filled_by(6, index => Point { x: 25_000 + 5 * inch * index, y: 43_750 })
 }
@@ -74,7 +74,8 @@ test "a block is found exactly when the remaining cloth can supply six" (seed: u
   cloth = Cloth { width: rng.between(8, 22) * inch, length: rng.between(8, 22) * inch, repeat }
   var layout = Layout(cloth)
   for _ in 0..8 {
-    wedge = Wedge(Template { side: rng.between(inch, 5 * inch), seam: inch / 4 }, rng.below(360))
+    wedge =
+      Wedge(Template { size: :side(rng.between(inch, 5 * inch)), seam: inch / 4 }, rng.below(360))
     position = at(rng.below(repeat.width / inch), rng.below(height))
     found = find_block(layout, wedge, position)
     expect (found is not none) == model_can_supply(model_free_cuts(layout, wedge, position), 6)

@@ -82,7 +82,7 @@ fn ruler_label(inches: Int, x: F64, y: F64) -> Html {
 fn marked_cut(block_index: Size, block: Block, cut_index: Size) -> Html {
   (cut, piece) = (block.cuts[cut_index], block.piece(cut_index))
   color = svg.hex(svg.block_color(block_index))
-  side = to_inches(block.wedge.template.side)
+  side = block.wedge.template.side_in_inches()
   marks = on_cloth("""
     <g stroke="#332e29" stroke-width="0.04" stroke-linejoin="round">
     <title>Block {block_index + 1}, with its tip at {report.place(cut.tip)}</title>

@@ -42,7 +42,7 @@ fn card(plan: Plan, index: Size) -> Html {
 // Each piece is drawn where it lies on the cloth, and then slid and turned into place. So the
 // picture is made of the block's real cuts, and one that didn't match would show.
 fn rosette(block: Block) -> Html {
-  scale = rosette_radius / to_inches(block.wedge.template.side)
+  scale = rosette_radius / block.wedge.template.side_in_inches()
   var pieces = List<Html>()
   for index in 0..block.cuts.size {
     piece = block.piece(index)

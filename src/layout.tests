@@ -2,7 +2,7 @@ import ./length { inch }
 import ./wedge { Template }
 
 // The cut is 2.87 inches wide, and 2.48 tall.
-const small = Wedge(Template { side: 2 * inch, seam: inch / 4 }, 0)
+const small = Wedge(Template { size: :side(2 * inch), seam: inch / 4 }, 0)
 
 fn empty_layout() -> Layout {
   repeat = Repeat { width: 6 * inch, height: 6 * inch }

@@ -9,7 +9,7 @@ import ./plan { AngleStep, Count, Plan, Request, SampleCount }
 import ./print { Print }
 import ./print_file
 import ./report
-import ./wedge { Template }
+import ./wedge { Template, TriangleSize }
 
 // Finds where to cut kaleidoscope blocks from the fabric that PRINT describes, and saves
 // gallery.svg and cutting-map.svg in FOLDER.
@@ -17,7 +17,8 @@ data Options {
   print: cli.File,
   folder: cli.File,
   yards: Yards,                                  // the cloth's length
-  size: Inches,                                  // the side of a finished triangle
+  size: Inches?,                                 // the side of a finished triangle
+  height: Inches?,                               // or a cut triangle's height, with its allowances
   width: Inches = Inches { length: 42 * inch },  // the cloth's width, inside its selvages
   seam: Inches = Inches { length: inch / 4 },    // the seam allowance
   blocks: Count = 12,                            // the most blocks to cut
@@ -27,23 +28,32 @@ data Options {
 }
   where yards.length > 0, "--yards must be more than 0",
     width.length > 0, "--width must be more than 0",
-    size.length >= wedge.shortest_side, "--size must be at least 1/4"
+    (size is none) != (height is none), "give exactly one of --height and --size",
+    if size is some(side) { side.length >= wedge.shortest_side }, "--size must be at least 1/4",
+    if height is some(cut) { wedge.leaves_allowed_side(cut.length, seam.length) },
+    "--height must leave a finished side of 1/4 to 9000 inches"
 
 Options is cli.Cli {
   print as "PRINT"
   folder as "FOLDER"
   yards as "--yards YARDS"
   size as "--size INCHES"
+  height as "--height INCHES"
   width as "--width INCHES"
   seam as "--seam INCHES"
   angle_step as "--angle-step DEGREES"
+}
+
+fn Options.triangle_size(self) -> TriangleSize {
+  if @height is some(height) { return :height(height.length) }
+  :side(@size?.length else panic("there's a --size if there's no --height"))
 }
 
 fn Options.request(self) -> Request {
   Request {
     width: @width.length,
     length: @yards.length,
-    template: Template { side: @size.length, seam: @seam.length },
+    template: Template { size: @triangle_size(), seam: @seam.length },
     blocks: @blocks,
     samples: @samples,
     angle_step: @angle_step,
@@ -55,7 +65,10 @@ spec fn Options.are_met_by(self, chosen: Plan) -> Bool {
   layout = chosen.layout
   layout.cloth.width == @width.length
     and layout.cloth.length == @yards.length
-    and chosen.template.side == @size.length
+    and match chosen.template.size {
+      :side(side) => @size?.length == side
+      :height(height) => @height?.length == height
+    }
     and chosen.template.seam == @seam.length
     and 1 <= layout.blocks.size <= @blocks
     and every block in layout.blocks {

@@ -57,7 +57,7 @@ test "every option reaches the plan, and has the default that README.md gives" {
   usual = Request {
     width: 420_000,
     length: 720_000,
-    template: Template { side: 40_000, seam: 2_500 },
+    template: Template { size: :side(40_000), seam: 2_500 },
     blocks: 12,
     samples: 3000,
     angle_step: 5,
@@ -69,7 +69,7 @@ test "every option reaches the plan, and has the default that README.md gives" {
     ..usual,
     width: 440_000,
     length: 540_000,
-    template: Template { side: 30_000, seam: 3_750 },
+    template: Template { size: :side(30_000), seam: 3_750 },
   }
 
   expect request_for("--yards 2 --size 4 --blocks 7 --samples 1000000 --angle-step 30 --seed 9")
@@ -101,10 +101,36 @@ test "mistakes in the print and the options are explained" with scenarios {
     ("gone out --yards 1 --size 4", `"gone": no such file or folder`),
     ("plain out --yards 0 --size 4", "--yards must be more than 0 (see --help)"),
     ("plain out --yards 1 --size 1/8", "--size must be at least 1/4 (see --help)"),
+    ("plain out --yards 1", "give exactly one of --height and --size (see --help)"),
+    (
+      "plain out --yards 1 --size 4 --height 4",
+      "give exactly one of --height and --size (see --help)",
+    ),
     ("plain out --yards 1 --size 4 --width 0", "--width must be more than 0 (see --help)"),
   )
 
   with_prints(() => { expect run_command(command) == refused(2, message) })
+}
+
+test "a height is refused if its finished side is outside --size's limits" with scenarios {
+  options = each("--height 0", "--height 0.96", "--height 4 --seam 2", "--height 7795")
+  with_prints(() => {
+    expect run_command("plain out --yards 1 {options}")
+      == refused(2, "--height must leave a finished side of 1/4 to 9000 inches (see --help)")
+  })
+}
+
+test "a side that comes from --height has two decimals, and a --size keeps its own" with scenarios {
+  (option, height, side) = each(
+    ("--height 3-1/2", "3.5", "3.18"),
+    ("--height 4.214", "4.214", "4"),
+    ("--size 3-1/16", "3.403", "3.0625"),
+  )
+
+  with_prints(() => {
+    expect run_command("plain out --yards 1 --samples 1 {option}").stdout.lines()[1]
+      == "Cut triangles {height} in tall. With 0.25 in seams, their sides finish at {side} in."
+  })
 }
 
 test "the pictures are saved in a new folder" with scenarios {

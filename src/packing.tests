@@ -3,7 +3,7 @@ import ./length { inch }
 import ./wedge { Template, Wedge }
 
 test "the first copy is passed over if it's in the way of two others" {
-  shape = Wedge(Template { side: 2 * inch, seam: inch / 4 }, 0).cut
+  shape = Wedge(Template { size: :side(2 * inch), seam: inch / 4 }, 0).cut
   tips = [2, 0, 4].map(x => Point { x: x * inch, y: 0 })
   expect choose_apart(shape, tips, 2) == [tips[1], tips[2]]
   expect choose_apart(shape, tips, 3) is none

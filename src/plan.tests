@@ -8,7 +8,7 @@ const night_garden: Str = embed "../prints/night-garden.print"
 const usual = Request {
   width: 42 * inch,
   length: 2 * yard,
-  template: Template { side: 4 * inch, seam: inch / 4 },
+  template: Template { size: :side(4 * inch), seam: inch / 4 },
   blocks: 4,
   samples: 60,
   angle_step: 5,
@@ -153,7 +153,7 @@ test "on any cloth, a block's cuts match, and no two share any area" (seed: u32)
     leaf navy at 2,2 size 3x1/2 turn 30
     """)
 
-  template = Template { side: rng.between(inch, 5 * inch), seam: rng.below(inch / 2) }
+  template = Template { size: :side(rng.between(inch, 5 * inch)), seam: rng.below(inch / 2) }
   request = Request { ..usual, length: rng.between(yard, 2 * yard), template, samples: 8, seed }
   layout = make(print, Request { ..request, blocks: 8 }).layout
   expect not layout.blocks.is_empty()

@@ -30,8 +30,10 @@ pub fn totals(plan: Plan) -> Text {
 pub fn measurements(plan: Plan) -> Text {
   template = plan.template
   cut = Wedge(template, 0).cut.bounds()
+  places = if template.size is :side(_) { 4 } else { 2 }
+  side = length.format_number(template.side_in_inches(), places)
   "Cut triangles {length.format(cut.bottom)} in tall. "
-    + "With {inches(template.seam)} seams, their sides finish at {inches(template.side)}."
+    + "With {inches(template.seam)} seams, their sides finish at {side} in."
 }
 
 pub fn scores(scored: Scores) -> Text {

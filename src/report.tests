@@ -4,7 +4,7 @@ import ./repeat { Repeat }
 import ./wedge { Template }
 
 test "each block is listed with its own angle and scores, and dropped rosettes are counted" {
-  template = Template { side: inch, seam: inch / 4 }
+  template = Template { size: :side(inch), seam: inch / 4 }
   repeat = Repeat { width: 6 * inch, height: 6 * inch }
   var layout = Layout(Cloth { width: 36 * inch, length: 12 * inch, repeat })
   for (angle, y) in [(0, 3), (90, 9)] {

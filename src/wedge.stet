@@ -3,7 +3,7 @@ part proofs/clearance, proofs/rounding
 
 import vectors { Vec2, vec2 }
 import ./geometry { Coordinate, Point, Triangle }
-import ./length { Length }
+import ./length { Extent, Length }
 
 pub const shortest_side = length.inch / 4
 
@@ -12,8 +12,18 @@ pub type Side = Int where shortest_side <= it <= length.longest
 // Degrees clockwise. At 0, a wedge's tip points to the top of the cloth.
 pub type Angle = Int where 0 <= it < 360
 
-// The side is the finished triangle's, which is what shows once it's sewn.
-pub data Template { side: Side, seam: Length }
+pub type TriangleSize =
+  | side(Side)      // The finished triangle's, which is what shows once it's sewn.
+  | height(Extent)  // The cut triangle's, with its allowances.
+
+pub data Template { size: TriangleSize, seam: Length }
+  where if size is :height(height) { leaves_allowed_side(height, seam) }
+
+// Whether a cut this tall finishes within a Side's limits. Squares keep the comparison exact.
+pub fn leaves_allowed_side(height: Length, seam: Length) -> Bool {
+  finished = height - 3 * seam
+  finished > 0 and 3 * shortest_side.pow(2) <= 4 * finished * finished <= 3 * length.longest.pow(2)
+}
 
 // A template that has been turned to an angle, with the tip of its cut at the origin.
 pub type Wedge {
@@ -52,7 +62,20 @@ spec fn offset_clears(across: Int, down: Int, x: Int, y: Int, seam: Int) -> Bool
 // Rounding the corners can bring two edges 1.42 units closer, so a cut has this much to spare.
 const rounding_margin = 2
 
-pub fn Template.finished_height(self) -> F64 { F64(@side) * F64(3).sqrt() / 2.0 }
+// The side that a quilter expects, without the rounding margin that a given height has to hold.
+pub fn Template.side_in_inches(self) -> F64 {
+  match @size {
+    :side(side) => length.to_inches(side)
+    :height(height) => length.to_inches(height - 3 * @seam) * 2.0 / F64(3).sqrt()
+  }
+}
+
+fn Template.finished_height(self) -> F64 {
+  match @size {
+    :side(side) => F64(side) * F64(3).sqrt() / 2.0
+    :height(height) => F64(height - 3 * (@seam + rounding_margin))
+  }
+}
 
 pub fn Wedge.new(template: Template, angle: Angle) -> Wedge {
   claim result.template == template and result.angle == angle

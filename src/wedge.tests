@@ -1,6 +1,6 @@
 import ./geometry { turn }
 
-const four_inch = Template { side: 40_000, seam: 2_500 }
+const four_inch = Template { size: :side(40_000), seam: 2_500 }
 
 fn side_lengths(triangle: Triangle) -> List<F64> {
   corners = triangle.corners()
@@ -40,20 +40,45 @@ test "a quarter turn points the tip to the right" {
     == geometry.Bounds { left: -42_147, top: -24_334, right: 0, bottom: 24_334 }
 }
 
-test "any wedge has the finished size and the allowance" (template: Template, angle: Angle) {
+test "any wedge has the finished size and the allowance" (size: Side, seam: Length, angle: Angle) {
+  template = Template { size: :side(size), seam }
   wedge = Wedge(template, angle)
-  cut_side = F64(template.side) + F64(template.seam) * F64(12).sqrt()
-  expect side_lengths(wedge.finished).all(side => (side - F64(template.side)).abs() < 1.5)
+  cut_side = F64(size) + F64(template.seam) * F64(12).sqrt()
+  expect side_lengths(wedge.finished).all(side => (side - F64(size)).abs() < 1.5)
   expect side_lengths(wedge.cut).all(side => cut_side <= side <= cut_side + 9.0)
   expect has_allowance(wedge.cut, wedge.finished, template.seam)
 }
 
+test "a wedge is as tall as was asked, with its allowance inside" (
+  template: Template,
+  angle: Angle,
+) {
+  :height(height) = template.size else return
+  expect Wedge(template, 0).cut.bounds().bottom == height
+
+  wedge = Wedge(template, angle)
+  (cut_side, shown) = (F64(height) / F64(0.75).sqrt(), template.side_in_inches() * 10_000.0)
+  expect side_lengths(wedge.cut).all(side => (side - cut_side).abs() < 1.5)
+  expect side_lengths(wedge.finished).all(side => shown - 9.0 <= side <= shown)
+  expect has_allowance(wedge.cut, wedge.finished, template.seam)
+}
+
+// Sides of 1/4 and 9000 inches are 0.216506 and 7794.228634 inches tall.
+test leaves_allowed_side {
+  0, 2_500      => false
+  9_665, 2_500  => false
+  9_666, 2_500  => true
+  77_942_286, 0 => true
+  77_942_287, 0 => false
+}
+
 test "the smallest and largest wedges keep their allowance at every angle" {
-  template = Template { side: each(shortest_side, length.longest), seam: each(0, length.longest) }
+  size = each(shortest_side, length.longest)
+  template = Template { size: :side(size), seam: each(0, length.longest) }
   for angle in 0..360 {
     wedge = Wedge(template, angle)
     expect has_allowance(wedge.cut, wedge.finished, template.seam)
-    expect side_lengths(wedge.finished).all(side => (side - F64(template.side)).abs() < 1.5)
+    expect side_lengths(wedge.finished).all(side => (side - F64(size)).abs() < 1.5)
   }
 }
 

@@ -35,6 +35,15 @@ def sixes(items):
     return [items[start:start + 6] for start in range(0, len(items), 6)]
 
 
+def side_inside(height, seam):
+    return (height - 3 * seam) / 0.75 ** 0.5
+
+
+def drawn_side(options):
+    """With --height, the 0.0002 inch of extra allowance comes out of the finished triangle."""
+    return options.get("size") or side_inside(options["height"], options["seam"] + 0.0002)
+
+
 def check_same_position(block, repeat):
     width, height, drop = repeat
     for cut in block:
@@ -170,7 +179,8 @@ def check_summary(listing, pictures, cuts, options):
 
     assert numbers(totals) == [len(cuts) / 6, len(cuts), options["width"], options["yards"] * 36]
     height, seam, size = numbers(measurements)
-    assert (seam, size) == (options["seam"], options["size"])
+    assert seam == options["seam"]
+    assert size == (options.get("size") or round(side_inside(options["height"], seam), 2))
     assert all(abs(depth(cut[0], cut[1:]) - height) < 0.001 for cut in cuts), height
 
 
@@ -248,7 +258,7 @@ def check(path, **options):
     check_no_overlap(cuts)
     for block in sixes(cuts):
         check_same_position(block, fabric.repeat)
-    check_gallery(gallery, pieces, options["size"])
+    check_gallery(gallery, pieces, drawn_side(options))
     check_labels(listing, gallery, cutting_map)
     check_summary(listing, (gallery, cutting_map), cuts, options)
 
@@ -266,6 +276,7 @@ LOPSIDED = PROJECT / "test/lopsided.print"
 
 assert check(GARDEN, yards=2, width=42, size=4, seam=0.25, blocks=12) == 12
 assert check(LOPSIDED, yards=2.5, width=40.5, size=3.5, seam=0.5, blocks=12) == 12
+assert check(STRIPE, yards=1, width=42, height=3.75, seam=0.25, blocks=3) == 3
 
 # Cuts that are larger than the repeat, until the cloth runs out.
 assert 1 < check(STRIPE, yards=3, width=44, size=7.5, seam=0.375, blocks=100) < 100

@@ -30,7 +30,7 @@ proof fn exact_cut_has_room(template: Template) {
   claim outer.has_room_for(inner.second, template.seam)
   claim outer.has_room_for(inner.third, template.seam)
 
-  (side, seam) = (F64(template.side), F64(template.seam) + 2.0)
+  (side, seam) = (template.finished_height() / from_tip.y, F64(template.seam) + 2.0)
   prove (template.padded_seam() - seam).abs() <= 1e-6
   prove (template.finished_height() - side * from_tip.y).abs() <= 1e-6
   prove (inner.second.x - side / 2.0).abs() <= 1e-5
