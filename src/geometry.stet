@@ -9,6 +9,8 @@ pub const origin = Point { x: 0, y: 0 }
 
 pub fn Point.moved(self, offset: Point) -> Point { Point { x: @x + offset.x, y: @y + offset.y } }
 
+pub fn Point.opposite(self) -> Point { Point { x: -@x, y: -@y } }
+
 pub data Bounds { left: Int, top: Int, right: Int, bottom: Int }
 
 // Returns twice the area between the three points. It's positive if they run clockwise.
@@ -24,6 +26,11 @@ pub fn Triangle.corners(self) -> [Point; 3] { [@tip, @second, @third] }
 
 pub fn Triangle.moved(self, offset: Point) -> Triangle {
   Triangle { tip: @tip.moved(offset), second: @second.moved(offset), third: @third.moved(offset) }
+}
+
+// Returns the same piece of cloth, with the next corner clockwise as its tip.
+pub fn Triangle.with_next_tip(self) -> Triangle {
+  Triangle { tip: @second, second: @third, third: @tip }
 }
 
 pub fn Triangle.bounds(self) -> Bounds {

@@ -49,6 +49,16 @@ pub fn Block.piece(self, index: Size) -> Triangle {
   @wedge.finished.moved(@cuts[index].tip)
 }
 
+// Returns the three blocks that these cuts can be sewn into, in the order of their TipCorners.
+pub fn Block.choices(self) -> List<Block> {
+  next = @with_next_tip()
+  [self, next, next.with_next_tip()].sorted_by(block => Int(block.wedge.tip_corner()))
+}
+
+fn Block.with_next_tip(self) -> Block {
+  Block(@wedge.with_next_tip(), @cuts.map(cut => cut.second))
+}
+
 pub type Layout { pub readonly cloth: Cloth, pub readonly blocks: List<Block> }
   claim every block in @blocks {
     every cut in block.cuts { @cloth.holds(cut) }

@@ -40,3 +40,21 @@ test "one cut that's out of position, or on top of another, refuses all six" {
   expect not layout.add(Block(small, tips))
   expect layout.blocks.is_empty()
 }
+
+test "any corner of a pile can go to the middle, without moving a cut" {
+  (points_up, y, point) = each((true, 0, "top"), (false, 3, "bottom"))
+  pile = Block(Wedge.from_strip(3 * inch, inch / 4, points_up), row_from(2, y))
+  expect pile.choices().map(block => (block.wedge.tip_corner().name, block.cuts[0].tip)) == [
+    (point, Point { x: 20_000, y: y * inch }),
+    ("left", Point { x: 2_680, y: (3 - y) * inch }),
+    ("right", Point { x: 37_320, y: (3 - y) * inch }),
+  ]
+
+  for block in pile.choices() {
+    var layout = empty_layout()
+    expect layout.add(block)
+    for index, cut in block.cuts {
+      expect Set.of(cut.corners()) == Set.of(pile.cuts[index].corners())
+    }
+  }
+}

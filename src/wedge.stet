@@ -87,6 +87,61 @@ pub fn Wedge.new(template: Template, angle: Angle) -> Wedge {
   Wedge { template, angle, cut, finished }
 }
 
+// Makes a wedge that's cut from a strip. Its width is rounded down, so that it fits between true
+// 60° knife lines.
+pub fn Wedge.from_strip(height: Extent, seam: Length, points_up: Bool) -> Wedge {
+  require leaves_allowed_side(height, seam)
+  claim result.template.size == :height(height) and result.template.seam == seam
+
+  padded = seam + rounding_margin
+  Wedge {
+    template: Template { size: :height(height), seam },
+    angle: if points_up { 0 } else { 180 },
+    cut: level_triangle(0, height, points_up),
+    finished: level_triangle(2 * padded, height - 3 * padded, points_up),
+  }
+}
+
+// Makes a triangle with a level base, whose tip points at the origin from `gap` away.
+fn level_triangle(gap: Length, height: Extent, points_up: Bool) -> Triangle {
+  way = if points_up { 1 } else { -1 }
+  half_side = slant(height)
+  Triangle {
+    tip: Point { x: 0, y: way * gap },
+    second: Point { x: way * half_side, y: way * (gap + height) },
+    third: Point { x: -way * half_side, y: way * (gap + height) },
+  }
+}
+
+// Returns how far a 60° line runs across while it falls by `height`, rounded down.
+pub fn slant(height: Int) -> Int { (height * height / 3).isqrt() }
+
+// Returns the same outline, with the next corner clockwise going to the middle of the block.
+pub fn Wedge.with_next_tip(self) -> Wedge {
+  claim result.template == @template
+
+  back = @cut.second.opposite()
+  Wedge {
+    template: @template,
+    angle: (@angle + 120) % 360,
+    cut: @cut.with_next_tip().moved(back),
+    finished: @finished.with_next_tip().moved(back),
+  }
+}
+
+// Ties between corners go in this order.
+pub type TipCorner = top | bottom | left | right
+
+// Returns which corner the tip is, as the wedge lies on the cloth.
+pub fn Wedge.tip_corner(self) -> TipCorner {
+  match @angle {
+    0 => :top
+    1..=179 => :right
+    180 => :bottom
+    else => :left
+  }
+}
+
 fn Template.padded_seam(self) -> F64 { F64(@seam + rounding_margin) }
 
 // An allowance moves the base out by its width, and the 60° tip by twice that.

@@ -88,3 +88,23 @@ test "an allowance that's short on any one side is noticed" {
   expect not has_allowance(wedge.cut, wedge.finished.moved(nudge), 2_500)
   expect not has_allowance(wedge.cut, wedge.finished.moved(Point { x: 0, y: 900_000 }), 2_500)
 }
+
+test "a strip's wedge is equilateral and has its allowance, whichever corner is the tip" (
+  template: Template,
+  points_up: Bool,
+) {
+  :height(height) = template.size else return
+  (cut_side, shown) = (F64(height) / F64(0.75).sqrt(), template.side_in_inches() * 10_000.0)
+  var wedge = Wedge.from_strip(height, template.seam, points_up)
+  for _ in 0..3 {
+    expect wedge.cut.bounds().bottom - wedge.cut.bounds().top == height
+    expect side_lengths(wedge.cut).all(side => (side - cut_side).abs() < 2.001)
+    expect side_lengths(wedge.finished).all(side => shown - 9.0 <= side <= shown)
+    expect has_allowance(wedge.cut, wedge.finished, template.seam)
+
+    // It lies as a template that's turned to its angle would.
+    (corner, turned) = (wedge.cut.second, Wedge(template, wedge.angle).cut.second)
+    expect (corner.x - turned.x).abs() <= 2 and corner.y == turned.y
+    wedge = wedge.with_next_tip()
+  }
+}
