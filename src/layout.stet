@@ -7,6 +7,8 @@ import ./wedge { Wedge, leaves_allowance }
 
 pub const cuts_per_block = 6
 
+pub type Count = Int where it >= 1
+
 pub data Cloth { width: Extent, length: Extent, repeat: Repeat }
 
 pub fn Cloth.holds(self, cut: Triangle) -> Bool {

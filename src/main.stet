@@ -4,8 +4,9 @@ import io
 import system
 import ./cutting_map
 import ./gallery
+import ./layout { Count }
 import ./length { Inches, Yards, inch }
-import ./plan { AngleStep, Count, Plan, Request, SampleCount }
+import ./plan { AngleStep, Plan, Request, SampleCount }
 import ./print { Print }
 import ./print_file
 import ./report

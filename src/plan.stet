@@ -2,13 +2,12 @@
 import random
 import ./copies
 import ./geometry { Point }
-import ./layout { Cloth, Layout }
+import ./layout { Cloth, Count, Layout }
 import ./length { Extent }
 import ./print { Print }
 import ./rosette { Rosette }
 import ./wedge { Template, Wedge }
 
-pub type Count = Int where it >= 1
 pub type AngleStep = Int where 1 <= it <= 360
 
 // The samples are all held in memory at once.
