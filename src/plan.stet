@@ -1,11 +1,13 @@
-// Samples rosettes, and cuts the best of them one at a time until there are enough.
+// Chooses the blocks to cut, one at a time: the best of the sampled rosettes, or the best corner of
+// each pile in a stack.
 import random
 import ./copies
 import ./geometry { Point }
 import ./layout { Cloth, Count, Layout }
-import ./length { Extent }
+import ./length { Extent, Length }
 import ./print { Print }
 import ./rosette { Rosette }
+import ./stack { Stack }
 import ./wedge { Template, Wedge }
 
 pub type AngleStep = Int where 1 <= it <= 360
@@ -18,6 +20,9 @@ const position_step = length.inch / 8
 
 // A rosette that differs less than this from an earlier block would pass for that block.
 const min_novelty = 0.02
+
+// Mirror images add up their colors in different orders, so equal merits can differ by a rounding.
+const tie_tolerance = 1e-9
 
 pub data Request {
   width: Extent,
@@ -43,6 +48,7 @@ pub data Plan {
   template: Template,
   scores: List<Scores>,  // There's one for each of the layout's blocks.
   dropped: Size,  // How many rosettes the remaining cloth couldn't supply when their turn came.
+  stack: Stack? = none,  // If there is one, the layout's blocks are its piles, in order.
 } where scores.size == layout.blocks.size
 
 data Candidate { wedge: Wedge, position: Point, rosette: Rosette, novelty: F64 = 1.0 }
@@ -113,4 +119,36 @@ fn discount_likeness(edit candidates: List<Candidate>, chosen: Rosette) {
   }
 
   candidates.retain(candidate => candidate.novelty >= min_novelty)
+}
+
+pub fn cut_stack(print: Print, stack: Stack, seam: Length) -> Plan {
+  var layout = Layout(stack.cloth), scores = List<Scores>(), sewn = List<Rosette>()
+  for pile in 0..stack.piles {
+    choices = stack.cut_pile(pile, seam).choices()
+    rosettes = choices.map(block => Rosette(print, block.piece(0)))
+    rivals = rosettes.map(rosette => scores_beside(sewn, rosette))
+    best = first_of_the_best(rivals)
+
+    if not layout.add(choices[best]) { panic("a stack has cuts that break the layout's rules") }
+    scores.push(rivals[best])
+    sewn.push(rosettes[best])
+  }
+
+  template = Template { size: :height(stack.strip_height), seam }
+  Plan { layout, template, scores, dropped: 0, stack }
+}
+
+fn scores_beside(sewn: [Rosette], rosette: Rosette) -> Scores {
+  var novelty = 1.0
+  for other in sewn { novelty = min(novelty, rosette.difference(other)) }
+  Scores { contrast: rosette.contrast, variety: rosette.variety, novelty }
+}
+
+fn first_of_the_best(rivals: [Scores]) -> Size {
+  var best = 0
+  for index, rival in rivals {
+    if rival.merit() > rivals[best].merit() * (1.0 + tie_tolerance) { best = index }
+  }
+
+  best
 }

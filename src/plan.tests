@@ -168,3 +168,43 @@ test "on any cloth, a block's cuts match, and no two share any area" (seed: u32)
     for j in 0..=i { expect (shared_area(a, cuts[j]) > 1e-9) == (i == j) }
   }
 }
+
+fn stacked_plan(print: Print, blocks: Count) -> Plan {
+  cloth = Cloth { width: 12 * inch, length: 4 * yard, repeat: print.repeat }
+  cut_stack(print, Stack(cloth, 4 * inch, blocks), inch / 4)
+}
+
+fn tip_corners(plan: Plan) -> List<wedge.TipCorner> {
+  plan.layout.blocks.map(block => block.wedge.tip_corner())
+}
+
+test "each pile gets its best corner, given the corners that were chosen before it" {
+  print = print_file.parse(night_garden)
+  plan = stacked_plan(print, 16)
+  expect Set.of(tip_corners(plan)).size == 4
+
+  var earlier = List<Rosette>()
+  for index, block in plan.layout.blocks {
+    piece = block.piece(5)
+    expect plan.scores[index] == scores_after(earlier, Rosette(print, piece))
+    for other in [piece.with_next_tip(), piece.with_next_tip().with_next_tip()] {
+      expect product(scores_after(earlier, Rosette(print, other))) <= product(plan.scores[index])
+    }
+
+    earlier.push(Rosette(print, piece))
+  }
+}
+
+test "a stack keeps its look-alikes, and a three-way tie goes to the top or the bottom" {
+  plan = stacked_plan(print_file.parse("repeat 6x6"), 5)
+  expect tip_corners(plan) == [:top, :bottom, :top, :bottom, :top]
+}
+
+test "on level stripes the left and right corners tie, so the right is never chosen" (seed: u32) {
+  var rng = random.new(seed), text = "repeat 2x5\n"
+  for color in ["red", "navy", "gold", "teal", "black", "pink", "olive", "plum"] {
+    text.add("rectangle {color} at 1,{rng.below(80)}/16 size 3x{rng.between(1, 8)}/16\n")
+  }
+
+  expect not tip_corners(stacked_plan(print_file.parse(text), 6)).has(:right)
+}
