@@ -22,6 +22,7 @@ a web browser.
 | `--width` | the cloth's width inside its selvages, in inches | 42 |
 | `--seam` | the seam allowance, in inches | 1/4 |
 | `--blocks` | the most blocks to cut | 12 |
+| `--stack` | cut strips through six layers. It needs `--height`, and refuses the three below | off |
 | `--samples` | how many positions and angles to try | 3000 |
 | `--angle-step` | cuts are turned by multiples of this. 30 keeps one edge of each on the grain | 5 |
 | `--seed` | change it to get other blocks from the same cloth | 1 |
@@ -60,6 +61,23 @@ Each sampled rosette gets three scores out of 100:
 The one with the highest product is cut next, near the top of the cloth. If the remaining cloth can't
 supply all six copies, it's dropped, and the next is tried. This favors good blocks, and doesn't
 find the most that could be packed in.
+
+## Stacking
+
+    tmp/kaleidoscope prints/night-garden.print tmp/stack --yards 2 --height 3-3/4 --stack --blocks 24
+
+With `--stack`, you cut six matching layers from the top of the cloth, stack them, cut strips through
+the stack, and cut each strip into triangles. The list says where the layers and strips end, in place
+of every cut's corners.
+
+- **Layers** are the cloth's full width. Each of the first five has the fewest whole repeats that hold
+  the strips, and the sixth ends with its last strip.
+- **Strips** are `--height` tall. There are the fewest that give `--blocks`, or else as many as fit,
+  and then you're told the yards that would give them all, rounded up to an eighth.
+- **Triangles** start at a strip's left edge, pointing up, and then alternate. Each pile of six is a
+  block, even if it looks like another.
+- **The corner** that goes to the middle is the one with the highest product of the three scores. A
+  tie goes to the top or bottom, and then to the left.
 
 ## What's proved, and what's tested
 

@@ -4,12 +4,13 @@ import io
 import system
 import ./cutting_map
 import ./gallery
-import ./layout { Count }
+import ./layout { Cloth, Count }
 import ./length { Inches, Yards, inch }
 import ./plan { AngleStep, Plan, Request, SampleCount }
 import ./print { Print }
 import ./print_file
 import ./report
+import ./stack { Stack }
 import ./wedge { Template, TriangleSize }
 
 // Finds where to cut kaleidoscope blocks from the fabric that PRINT describes, and saves
@@ -23,12 +24,17 @@ data Options {
   width: Inches = Inches { length: 42 * inch },  // the cloth's width, inside its selvages
   seam: Inches = Inches { length: inch / 4 },    // the seam allowance
   blocks: Count = 12,                            // the most blocks to cut
-  samples: SampleCount = 3000,                   // how many rosettes to choose among
-  angle_step: AngleStep = 5,                     // turn cuts by multiples of this
-  seed: Int = 1,                                 // another seed samples other rosettes
+  stack: Bool,                                   // cut strips through six layers, by --height
+  samples: SampleCount?,                         // rosettes to choose among (3000 by default)
+  angle_step: AngleStep?,                        // turn cuts by multiples of this (5 by default)
+  seed: Int?,                                    // which rosettes to sample (1 by default)
 }
   where yards.length > 0, "--yards must be more than 0",
     width.length > 0, "--width must be more than 0",
+    if stack { height is not none }, "--stack needs --height, in place of --size",
+    if stack { samples is none }, "--stack samples nothing, so it takes no --samples",
+    if stack { angle_step is none }, "--stack samples nothing, so it takes no --angle-step",
+    if stack { seed is none }, "--stack samples nothing, so it takes no --seed",
     (size is none) != (height is none), "give exactly one of --height and --size",
     if size is some(side) { side.length >= wedge.shortest_side }, "--size must be at least 1/4",
     if height is some(cut) { wedge.leaves_allowed_side(cut.length, seam.length) },
@@ -56,9 +62,18 @@ fn Options.request(self) -> Request {
     length: @yards.length,
     template: Template { size: @triangle_size(), seam: @seam.length },
     blocks: @blocks,
-    samples: @samples,
-    angle_step: @angle_step,
-    seed: @seed,
+    samples: @samples else 3000,
+    angle_step: @angle_step else 5,
+    seed: @seed else 1,
+  }
+}
+
+fn Options.make_plan(self, print: Print) -> Plan {
+  if @stack and @height is some(height) {
+    cloth = Cloth { width: @width.length, length: @yards.length, repeat: print.repeat }
+    plan.cut_stack(print, Stack(cloth, height.length, @blocks), @seam.length)
+  } else {
+    plan.make(print, @request())
   }
 }
 
@@ -73,7 +88,8 @@ spec fn Options.are_met_by(self, chosen: Plan) -> Bool {
     and chosen.template.seam == @seam.length
     and 1 <= layout.blocks.size <= @blocks
     and every block in layout.blocks {
-      block.wedge.template == chosen.template and block.wedge.angle % @angle_step == 0
+      block.wedge.template == chosen.template
+        and (@stack or block.wedge.angle % (@angle_step else 5) == 0)
     }
 }
 
@@ -90,7 +106,7 @@ claim before write_plan(_, print, chosen) {
 
 claim never uses files except [io.read_text, write_plan]
 
-type Failure = nothing_fits | bad_input(Text) | write_failed(Text)
+type Failure = nothing_fits(Text) | bad_input(Text) | write_failed(Text)
 
 fn read_print(file: cli.File) -> Print {
   text = io.read_text(file.path()) catch e { fail Failure.bad_input("{e}") }
@@ -127,13 +143,15 @@ fn save_pictures(options: Options, print: Print, chosen: Plan) {
 
 fn run(options: Options) {
   print = read_print(options.print)
-  chosen = plan.make(print, options.request())
+  chosen = options.make_plan(print)
   count = chosen.layout.blocks.size
-  if count == 0 { fail Failure.nothing_fits }
+  if count == 0 {
+    fail Failure.nothing_fits(report.shortfall(chosen, options.blocks))
+  }
 
   write_plan(options, print, chosen) catch io.Error(e) { fail Failure.write_failed("{e}") }
   if count < options.blocks {
-    Log.line("kaleidoscope: only {count} of {options.blocks} blocks fit and look different")
+    Log.line("kaleidoscope: {system.unquoted_line(report.shortfall(chosen, options.blocks))}")
   }
 }
 
@@ -145,10 +163,7 @@ fn main() -> u8 {
   options = cli.read<Options>("kaleidoscope") catch e { return cli.report(e) }
   run(options) catch failure {
     return match failure {
-      :nothing_fits => complain(
-        1,
-        "no sampled rosette fits six times: try more --samples, more yards or a smaller size",
-      )
+      :nothing_fits(message) => complain(1, message)
       :bad_input(message) => complain(2, message)
       :write_failed(message) => complain(3, message)
     }

@@ -196,3 +196,137 @@ test "if no block fits, the last run's pictures are left alone" with scenarios {
     expect saved_pictures() == earlier
   })
 }
+
+fn run_stack(print: Str, options: Str) -> CommandResult {
+  write_file("cloth.print", print)
+  run_command("cloth.print out --stack {options}")
+}
+
+test "a stack's list gives its layers, strips and corners" with scenarios {
+  print = "repeat 24x24\n"
+  options = "--yards 4 --width 8 --height 3-3/4 --blocks 3"
+  with_prints(() => {
+    expect run_stack(print, options) == CommandResult {
+      stdout: """
+        3 blocks (18 cuts) from 8 in by 144 in of cloth.
+        Cut triangles 3.75 in tall. With 0.25 in seams, their sides finish at 3.46 in.
+        Layers end at 24, 48, 72, 96, 120, 127.5 in. Stack them right side up, tops together.
+        Strips end at 3.75, 7.5 in.
+
+        Block 1, strip 1, triangle 1, top corner: contrast 0, variety 0, novelty 100
+        Block 2, strip 1, triangle 2, bottom corner: contrast 0, variety 0, novelty 0
+        Block 3, strip 2, triangle 1, top corner: contrast 0, variety 0, novelty 0
+
+        """,
+    }
+  })
+}
+
+test "a stack's layers follow a dropped repeat, and any corner may be chosen" with scenarios {
+  print = "repeat 5x6 drop 3\nground navy\ncircle gold at 1-1/4,3-1/2 radius 1-3/4\n"
+  options = "--yards 2 --height 4-1/2 --width 9 --blocks 4"
+  with_prints(() => {
+    expect run_stack(print, options) == CommandResult {
+      stdout: """
+        4 blocks (24 cuts) from 9 in by 72 in of cloth.
+        Cut triangles 4.5 in tall. With 0.25 in seams, their sides finish at 4.33 in.
+        Layers end at 12, 24, 36, 48, 60, 69 in. Stack them right side up, tops together.
+        Strips end at 4.5, 9 in.
+
+        Block 1, strip 1, triangle 1, top corner: contrast 39, variety 45, novelty 100
+        Block 2, strip 1, triangle 2, right corner: contrast 40, variety 43, novelty 67
+        Block 3, strip 2, triangle 1, left corner: contrast 43, variety 49, novelty 25
+        Block 4, strip 2, triangle 2, bottom corner: contrast 44, variety 48, novelty 31
+
+        """,
+    }
+  })
+}
+
+test "a stack keeps a look-alike, and gives a tie to the left corner" with scenarios {
+  print = "repeat 2x4\nground white\nrectangle black at 1,2 size 3x1\n"
+  options = "--yards 1 --height 4 --blocks 3"
+  with_prints(() => {
+    expect run_stack(print, options) == CommandResult {
+      stdout: """
+        3 blocks (18 cuts) from 42 in by 36 in of cloth.
+        Cut triangles 4 in tall. With 0.25 in seams, their sides finish at 3.75 in.
+        Layers end at 4, 8, 12, 16, 20, 24 in. Stack them right side up, tops together.
+        Strips end at 4 in.
+
+        Block 1, strip 1, triangle 1, top corner: contrast 67, variety 44, novelty 100
+        Block 2, strip 1, triangle 2, left corner: contrast 44, variety 31, novelty 39
+        Block 3, strip 1, triangle 3, top corner: contrast 67, variety 44, novelty 0
+
+        """,
+    }
+  })
+}
+
+test "a stack that fits exactly is cut, however far it falls short" with scenarios {
+  print = "repeat 9x7-1/2\n"
+  options = "--yards 1-1/4 --width 5 --height 3-3/4 --seam 3/8 --blocks 1000"
+  with_prints(() => {
+    expect run_stack(print, options) == CommandResult {
+      stdout: """
+        2 blocks (12 cuts) from 5 in by 45 in of cloth.
+        Cut triangles 3.75 in tall. With 0.375 in seams, their sides finish at 3.03 in.
+        Layers end at 7.5, 15, 22.5, 30, 37.5, 45 in. Stack them right side up, tops together.
+        Strips end at 3.75, 7.5 in.
+
+        Block 1, strip 1, triangle 1, top corner: contrast 0, variety 0, novelty 100
+        Block 2, strip 2, triangle 1, top corner: contrast 0, variety 0, novelty 0
+
+        """,
+      stderr: "kaleidoscope: only 2 of 1000 blocks fit: it takes over 250 yards to cut 1000\n",
+    }
+  })
+}
+
+test "a stack that falls short says how many yards to buy" with scenarios {
+  print = "repeat 24x24\n"
+  options = "--yards 3-1/2 --width 8 --height 3-3/4 --blocks 3"
+  with_prints(() => {
+    expect run_stack(print, options) == CommandResult {
+      stdout: """
+        2 blocks (12 cuts) from 8 in by 126 in of cloth.
+        Cut triangles 3.75 in tall. With 0.25 in seams, their sides finish at 3.46 in.
+        Layers end at 24, 48, 72, 96, 120, 123.75 in. Stack them right side up, tops together.
+        Strips end at 3.75 in.
+
+        Block 1, strip 1, triangle 1, top corner: contrast 0, variety 0, novelty 100
+        Block 2, strip 1, triangle 2, bottom corner: contrast 0, variety 0, novelty 0
+
+        """,
+      stderr: "kaleidoscope: only 2 of 3 blocks fit: it takes 3.625 yards to cut 3\n",
+    }
+  })
+}
+
+test "a stack with no block says what it needs, and leaves the folder alone" with scenarios {
+  (options, message) = each(
+    ("--yards 3", "no block fits: it takes 3.5 yards to cut 12"),
+    ("--yards 4 --width 4-1/4", "the cloth is too narrow for one triangle: try a smaller --height"),
+  )
+
+  with_prints(() => {
+    earlier = pictures_from(small_blocks)
+    expect run_stack("repeat 24x24", "--height 3-3/4 {options}") == refused(1, message)
+    expect saved_pictures() == earlier
+  })
+}
+
+test "a stack needs --height, and refuses the sampling options at any value" with scenarios {
+  (options, message) = each(
+    ("", "needs --height, in place of --size"),
+    ("--size 4", "needs --height, in place of --size"),
+    ("--height 3-3/4 --samples 3000", "samples nothing, so it takes no --samples"),
+    ("--height 3-3/4 --angle-step 5", "samples nothing, so it takes no --angle-step"),
+    ("--height 3-3/4 --seed 1", "samples nothing, so it takes no --seed"),
+  )
+
+  with_prints(() => {
+    expect run_stack("repeat 24x24", "--yards 4 {options}")
+      == refused(2, "--stack {message} (see --help)")
+  })
+}

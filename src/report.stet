@@ -1,13 +1,18 @@
 // A plan in words: the cutting list, and the phrases that the pictures share with it.
 import ./geometry { Point, Triangle }
-import ./layout { cuts_per_block }
+import ./layout { Block, Count, cuts_per_block }
 import ./length { Inches }
 import ./plan { Plan, Scores }
+import ./stack { Stack }
 import ./wedge { Wedge }
 
 pub fn cutting_list(plan: Plan) -> Text {
-  var text = "{totals(plan)}\n{measurements(plan)}\n"
-  text.add("Corners are inches across,down from the cloth's top left. The tip comes first.\n")
+  cuts = if plan.stack is some(stacked) { stacked_cuts(plan, stacked) } else { single_cuts(plan) }
+  "{totals(plan)}\n{measurements(plan)}\n{cuts}"
+}
+
+fn single_cuts(plan: Plan) -> Text {
+  var text = "Corners are inches across,down from the cloth's top left. The tip comes first.\n"
   for index, block in plan.layout.blocks {
     text.add("\nBlock {index + 1}, turned {block.wedge.angle}°: {scores(plan.scores[index])}\n")
     for cut in block.cuts { text.add("  {corners(cut)}\n") }
@@ -18,6 +23,43 @@ pub fn cutting_list(plan: Plan) -> Text {
   }
 
   text
+}
+
+fn stacked_cuts(plan: Plan, stacked: Stack) -> Text {
+  layer_ends = List.filled_by(stack.layers, layer => length.format(stacked.layer_end(layer)))
+  strip_ends = List.filled_by(stacked.strips, strip => length.format(stacked.strip_end(strip)))
+  var text = "Layers end at {layer_ends.join(", ")} in. Stack them right side up, tops together.\n"
+  text.add("Strips end at {strip_ends.join(", ")} in.\n\n")
+  for index, block in plan.layout.blocks {
+    text.add("Block {index + 1}, {pile(stacked, index)}, {tip_corner(block)}: ")
+    text.add("{scores(plan.scores[index])}\n")
+  }
+
+  text
+}
+
+pub fn pile(stacked: Stack, index: Size) -> Text {
+  stack.Place { strip, triangle } = stacked.place(index)
+  "strip {strip + 1}, triangle {triangle + 1}"
+}
+
+pub fn tip_corner(block: Block) -> Text { "{block.wedge.tip_corner().name} corner" }
+
+// Explains a plan that has fewer blocks than were wanted.
+pub fn shortfall(plan: Plan, wanted: Count) -> Text {
+  count = plan.layout.blocks.size
+  fitted = if count == 0 { "no block fits" } else { "only {count} of {wanted} blocks fit" }
+  stacked = plan.stack else {
+    if count > 0 { return "{fitted} and look different" }
+    return "no sampled rosette fits six times: try more --samples, more yards or a smaller size"
+  }
+
+  longest = length.longest / length.yard
+  match stack.need(stacked.cloth, stacked.strip_height, wanted) {
+    :wider_cloth => "the cloth is too narrow for one triangle: try a smaller --height"
+    :yards(yards) => "{fitted}: it takes {yards} yards to cut {wanted}"
+    :more_than_longest => "{fitted}: it takes over {longest} yards to cut {wanted}"
+  }
 }
 
 pub fn totals(plan: Plan) -> Text {
