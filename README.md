@@ -77,7 +77,8 @@ of every cut's corners.
 - **Triangles** start at a strip's left edge, pointing up, and then alternate. Each pile of six is a
   block, even if it looks like another.
 - **The corner** that goes to the middle is the one with the highest product of the three scores. A
-  tie goes to the top or bottom, and then to the left.
+  tie goes to the top or bottom, and then to the left. Beside each block, the gallery shows what its
+  other two corners would make, so you can overrule the choice without changing a cut.
 
 ## What's proved, and what's tested
 

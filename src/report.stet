@@ -31,16 +31,15 @@ fn stacked_cuts(plan: Plan, stacked: Stack) -> Text {
   var text = "Layers end at {layer_ends.join(", ")} in. Stack them right side up, tops together.\n"
   text.add("Strips end at {strip_ends.join(", ")} in.\n\n")
   for index, block in plan.layout.blocks {
-    text.add("Block {index + 1}, {pile(stacked, index)}, {tip_corner(block)}: ")
-    text.add("{scores(plan.scores[index])}\n")
+    text.add("Block {index + 1}, {pile(stacked, index, block)}: {scores(plan.scores[index])}\n")
   }
 
   text
 }
 
-pub fn pile(stacked: Stack, index: Size) -> Text {
+pub fn pile(stacked: Stack, index: Size, block: Block) -> Text {
   stack.Place { strip, triangle } = stacked.place(index)
-  "strip {strip + 1}, triangle {triangle + 1}"
+  "strip {strip + 1}, triangle {triangle + 1}, {tip_corner(block)}"
 }
 
 pub fn tip_corner(block: Block) -> Text { "{block.wedge.tip_corner().name} corner" }

@@ -237,6 +237,19 @@ def check_scores(listing, rosettes):
             assert abs(int(listed) - 100 * shown) < 1, (index, scores[index], variety, novelty)
 
 
+def check_cuts(cuts, pieces, fabric, options):
+    """The cuts lie on the cloth, have their allowances, don't overlap, and match in sixes."""
+    for cut, piece in zip(cuts, pieces, strict=True):
+        assert all(0 <= corner.real <= options["width"] for corner in cut), cut
+        assert all(0 <= corner.imag <= options["yards"] * 36 for corner in cut), cut
+        for edge in edges(cut):
+            assert 0 <= min(depth(corner, edge) for corner in piece) - options["seam"] < 0.001, cut
+
+    check_no_overlap(cuts)
+    for block in sixes(cuts):
+        check_same_position(block, fabric.repeat)
+
+
 def check(path, **options):
     fabric = Fabric(path.read_text(encoding="utf-8"))
     cloth = complex(options["width"], options["yards"] * 36)
@@ -248,16 +261,10 @@ def check(path, **options):
     listed = [points(line) for line in listing.splitlines() if line.startswith(" ")]
 
     assert len(cuts) == len(pieces) == len(listed) == 6 * listing.count("\nBlock ")
-    for cut, piece, line in zip(cuts, pieces, listed):
+    for cut, line in zip(cuts, listed):
         assert all(abs(a - b) < 0.001 for a, b in zip(cut, line)), line
-        assert all(0 <= corner.real <= options["width"] for corner in cut), cut
-        assert all(0 <= corner.imag <= options["yards"] * 36 for corner in cut), cut
-        for edge in edges(cut):
-            assert 0 <= min(depth(corner, edge) for corner in piece) - options["seam"] < 0.001, cut
 
-    check_no_overlap(cuts)
-    for block in sixes(cuts):
-        check_same_position(block, fabric.repeat)
+    check_cuts(cuts, pieces, fabric, options)
     check_gallery(gallery, pieces, drawn_side(options))
     check_labels(listing, gallery, cutting_map)
     check_summary(listing, (gallery, cutting_map), cuts, options)
@@ -274,16 +281,17 @@ GARDEN = PROJECT / "prints/night-garden.print"
 STRIPE = PROJECT / "prints/folk-stripe.print"
 LOPSIDED = PROJECT / "test/lopsided.print"
 
-assert check(GARDEN, yards=2, width=42, size=4, seam=0.25, blocks=12) == 12
-assert check(LOPSIDED, yards=2.5, width=40.5, size=3.5, seam=0.5, blocks=12) == 12
-assert check(STRIPE, yards=1, width=42, height=3.75, seam=0.25, blocks=3) == 3
+if __name__ == "__main__":
+    assert check(GARDEN, yards=2, width=42, size=4, seam=0.25, blocks=12) == 12
+    assert check(LOPSIDED, yards=2.5, width=40.5, size=3.5, seam=0.5, blocks=12) == 12
+    assert check(STRIPE, yards=1, width=42, height=3.75, seam=0.25, blocks=3) == 3
 
-# Cuts that are larger than the repeat, until the cloth runs out.
-assert 1 < check(STRIPE, yards=3, width=44, size=7.5, seam=0.375, blocks=100) < 100
+    # Cuts that are larger than the repeat, until the cloth runs out.
+    assert 1 < check(STRIPE, yards=3, width=44, size=7.5, seam=0.375, blocks=100) < 100
 
-# A whole bolt, cut until it runs out.
-assert 300 < check(GARDEN, yards=15, width=42, size=2, seam=0.25, blocks=3000) < 3000
+    # A whole bolt, cut until it runs out.
+    assert 300 < check(GARDEN, yards=15, width=42, size=2, seam=0.25, blocks=3000) < 3000
 
-# The largest cloth, with the smallest triangles and with huge ones.
-assert check(STRIPE, yards=250, width=9000, size=0.25, seam=0, blocks=50) == 50
-assert check(GARDEN, yards=250, width=9000, size=1000, seam=300, blocks=1) == 1
+    # The largest cloth, with the smallest triangles and with huge ones.
+    assert check(STRIPE, yards=250, width=9000, size=0.25, seam=0, blocks=50) == 50
+    assert check(GARDEN, yards=250, width=9000, size=1000, seam=300, blocks=1) == 1

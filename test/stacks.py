@@ -1,0 +1,105 @@
+#!/usr/bin/env python3
+"""Runs the built program with --stack, and measures the rules in its pictures and its list."""
+import itertools
+import os
+import re
+import subprocess
+
+import pictures
+from fabric import Fabric
+from pictures import GARDEN, LOPSIDED, STRIPE, sixes
+from viewer import Picture
+
+
+def ends(listing, what):
+    return [float(end) for end in re.search(f"{what} end at (.*?) in", listing)[1].split(",")]
+
+
+def tip_corner(triangle):
+    offset = triangle[0] - sum(triangle) / 3
+    if abs(offset.real) < 1e-6:
+        return "top" if offset.imag < 0 else "bottom"
+    return "left" if offset.real < 0 else "right"
+
+
+def check_piles(listing, blocks, cuts, height):
+    """A quilter who follows the list with a 60° ruler makes the cuts that are on the map."""
+    layers, strips = [0] + ends(listing, "Layers"), [0] + ends(listing, "Strips")
+    half_side = height / 3 ** 0.5
+    for (_, strip, triangle, corner, _), pile in zip(blocks, sixes(cuts), strict=True):
+        strip, triangle = int(strip), int(triangle)
+        top, bottom = strips[strip - 1:strip + 1]
+        point, base = (top, bottom) if triangle % 2 else (bottom, top)
+        for (start, end), cut in zip(itertools.pairwise(layers), pile, strict=True):
+            assert tip_corner(cut) == corner and start + bottom <= end, cut
+            from_left = sorted(cut, key=lambda place: place.real)
+            for step, y, place in zip((-1, 0, 1), (base, point, base), from_left):
+                assert abs(complex((triangle + step) * half_side, start + y) - place) < 0.0002, cut
+
+
+def check_gallery(gallery, blocks, pieces, size):
+    """Each block is beside two smaller ones that are made of the same pieces, and all are labeled."""
+    drawn = sixes(gallery.of_class("piece"))
+    middles = [rosette[0].corners()[0] for rosette in drawn]
+    radii = [abs(rosette[0].corners()[1] - rosette[0].corners()[0]) for rosette in drawn]
+    assert len(drawn) == 3 * len(blocks)
+    for a, b in itertools.combinations(range(len(drawn)), 2):
+        assert abs(middles[a] - middles[b]) > radii[a] + radii[b], (a, b)
+
+    def nearest(place):
+        assert gallery.shows(place)
+        return min(range(len(drawn)), key=lambda at: abs(middles[at] - place) - radii[at])
+
+    labels = [set() for _ in drawn]
+    for mark in gallery.of_tag("text")[3:]:  # The first three are the page's heading.
+        labels[nearest(mark.place())].add(mark.text)
+
+    for index, (number, strip, triangle, _, scores) in enumerate(blocks):
+        chosen, pile = 3 * index, sixes(pieces)[index]
+        place = f"strip {strip}, triangle {triangle}"
+        choices = [[piece[turn:] + piece[:turn] for piece in pile] for turn in range(3)]
+        for at in range(chosen, chosen + 3):
+            outlines = [piece.outline() for piece in drawn[at]]
+            choices.remove(outlines)
+            pictures.check_hexagon(drawn[at], size)
+            assert all(gallery.shows(corner) for piece in drawn[at] for corner in piece.corners())
+            corner = f"{tip_corner(outlines[0])} corner"
+            if at == chosen:
+                assert outlines == pile
+                assert labels[at] == {number, scores, f"{place}, {corner}"}
+            else:
+                assert labels[at] == {corner} and radii[at] < radii[chosen] / 2
+                assert middles[chosen] == min(middles[::3], key=lambda to: abs(to - middles[at]))
+
+
+def check(path, **options):
+    fabric = Fabric(path.read_text(encoding="utf-8"))
+    cloth = complex(options["width"], options["yards"] * 36)
+    arguments = [f"--{option}={value}" for option, value in options.items()]
+    command = [os.environ["PROGRAM"], path, "quilt", "--stack", *arguments]
+    listing = subprocess.run(command, check=True, stdout=subprocess.PIPE, encoding="utf-8").stdout
+    cutting_map, gallery = Picture("quilt/cutting-map.svg"), Picture("quilt/gallery.svg")
+    cuts, pieces = pictures.measure_map(cutting_map, cloth)
+    blocks = re.findall(r"Block (\d+), strip (\d+), triangle (\d+), (\w+) corner: (.*)", listing)
+
+    pictures.check_cuts(cuts, pieces, fabric, options)
+    pictures.check_summary(listing, (gallery, cutting_map), cuts, options)
+    check_piles(listing, blocks, cuts, options["height"])
+    check_gallery(gallery, blocks, pieces, pictures.drawn_side(options))
+    numbers = [label.text for _, label in pictures.badges(cutting_map)]
+    assert sixes(numbers) == [[number] * 6 for number, *_ in blocks]
+
+    pictures.check_allowances(cutting_map, cuts, fabric)
+    pictures.check_rosettes(gallery, [mark.outline() for mark in gallery.of_class("piece")], fabric)
+    pictures.check_scores(listing, pictures.check_rosettes(cutting_map, pieces, fabric))
+    return len(blocks)
+
+
+assert check(LOPSIDED, yards=2, width=20, height=3.75, seam=0.25, blocks=11) == 11
+
+# A whole bolt, cut until it runs out.
+assert check(GARDEN, yards=15, width=42, height=6, seam=0.375, blocks=3000) == 154
+
+# The largest cloth, with the smallest triangles and with huge ones.
+assert check(STRIPE, yards=250, width=9000, height=0.25, seam=0, blocks=3) == 3
+assert check(STRIPE, yards=250, width=9000, height=1400, seam=100, blocks=12) == 10
