@@ -68,7 +68,7 @@ find the most that could be packed in.
 
 With `--stack`, you cut six matching layers from the top of the cloth, stack them, cut strips through
 the stack, and cut each strip into triangles. The list says where the layers and strips end, in place
-of every cut's corners.
+of every cut's corners, and the map outlines and numbers them.
 
 - **Layers** are the cloth's full width. Each of the first five has the fewest whole repeats that hold
   the strips, and the sixth ends with its last strip.

@@ -7,6 +7,7 @@ import ./length { inch, to_inches }
 import ./plan { Plan }
 import ./print { Print }
 import ./report
+import ./stack { Stack }
 import ./svg
 
 const pixels_per_inch = 24.0
@@ -16,6 +17,12 @@ const cloth_top = svg.header_height + 24.0
 // The notes need this much, however narrow the cloth is.
 const min_page_width = 760.0
 
+// A band's outline runs past the cloth's right edge by its overhang, to hold its label.
+table Band | title: Str | color: Str | line_width: F64 | font_size: F64 | overhang: F64 {
+  strip    | "Strip"    | "#332e29"  | 1.5             | 14.0           | 90.0
+  layer    | "Layer"    | "#c2185b"  | 3.0             | 18.0           | 180.0
+}
+
 pub fn draw(print: Print, plan: Plan) -> Text {
   cloth = plan.layout.cloth
   var body: List<Html> = [faded_cloth(cloth), rulers(cloth)]
@@ -23,12 +30,18 @@ pub fn draw(print: Print, plan: Plan) -> Text {
     for cut_index in 0..block.cuts.size { body.push(marked_cut(index, block, cut_index)) }
   }
 
+  var drawn_width = pixels(cloth.width)
+  if plan.stack is some(stacked) {
+    body.append(layers_and_strips(stacked))
+    drawn_width += Band.layer.overhang
+  }
+
   key =
     "Cut on the solid lines and sew on the dashed ones. Each dot goes to the middle of its block."
   page = svg.Page {
     title: "Cutting map",
     notes: [report.totals(plan), report.measurements(plan), key],
-    width: max(cloth_left + pixels(cloth.width) + svg.margin, min_page_width),
+    width: max(cloth_left + drawn_width + svg.margin, min_page_width),
     height: cloth_top + pixels(cloth.length) + svg.margin,
   }
 
@@ -76,6 +89,32 @@ fn rulers(cloth: Cloth) -> Html {
 
 fn ruler_label(inches: Int, x: F64, y: F64) -> Html {
   "<text x='{x}' y='{y}' dy='0.35em'>{inches}</text>\n"
+}
+
+fn layers_and_strips(stacked: Stack) -> List<Html> {
+  var strips = List<Html>(), layers = List<Html>()
+  for layer in 0..stack.layers {
+    top = stacked.layer_top(layer)
+    layers.push(Band.layer.draw(layer, stacked.cloth, top, stacked.layer_end(layer)))
+    for strip in 0..stacked.strips {
+      end = top + stacked.strip_end(strip)
+      strips.push(Band.strip.draw(strip, stacked.cloth, end - stacked.strip_height, end))
+    }
+  }
+
+  strips + layers
+}
+
+fn Band.draw(self, index: Size, cloth: Cloth, top: Int, end: Int) -> Html {
+  (y, height) = (cloth_top + pixels(top), pixels(end - top))
+  width = pixels(cloth.width) + @overhang
+  """
+    <rect class="{@name}" x="{cloth_left}" y="{y}" width="{width}" height="{height}" fill="none"
+      stroke="{@color}" stroke-width="{@line_width}"/>
+    <text x="{cloth_left + width - 12.0}" y="{y + height / 2.0}" dy="0.35em" text-anchor="end"
+      font-size="{min(@font_size, 0.8 * height)}" fill="{@color}">{@title} {index + 1}</text>
+
+    """
 }
 
 // The whole cut shows the print, and its seam allowance is tinted with the block's color.

@@ -37,6 +37,24 @@ def check_piles(listing, blocks, cuts, height):
                 assert abs(complex((triangle + step) * half_side, start + y) - place) < 0.0002, cut
 
 
+def check_bands(listing, cutting_map, cloth):
+    """The map outlines and numbers every layer and strip, where the list says that they are."""
+    layers = list(itertools.pairwise([0] + ends(listing, "Layers")))
+    strips = list(itertools.pairwise([0] + ends(listing, "Strips")))
+    measure = pictures.read_rulers(cutting_map, cloth)
+    for kind, starts, bands in ("Layer", [0], layers), ("Strip", [top for top, _ in layers], strips):
+        listed = itertools.product(starts, enumerate(bands, 1))
+        labels = [mark for mark in cutting_map.marks if mark.text.startswith(kind)]
+        drawn = zip(cutting_map.of_class(kind.lower()), labels, listed, strict=True)
+        for outline, label, (start, (number, (top, end))) in drawn:
+            assert all(cutting_map.shows(corner) for corner in outline.corners())
+            first, _, last, _ = map(measure, outline.corners())
+            assert (first, last.imag) == (1j * (start + top), start + end), (kind, number)
+            place = measure(label.place())
+            assert label.text == f"{kind} {number}"
+            assert cloth.real < place.real < last.real and first.imag < place.imag < last.imag
+
+
 def check_gallery(gallery, blocks, pieces, size):
     """Each block is beside two smaller ones that are made of the same pieces, and all are labeled."""
     drawn = sixes(gallery.of_class("piece"))
@@ -85,6 +103,7 @@ def check(path, **options):
     pictures.check_cuts(cuts, pieces, fabric, options)
     pictures.check_summary(listing, (gallery, cutting_map), cuts, options)
     check_piles(listing, blocks, cuts, options["height"])
+    check_bands(listing, cutting_map, cloth)
     check_gallery(gallery, blocks, pieces, pictures.drawn_side(options))
     numbers = [label.text for _, label in pictures.badges(cutting_map)]
     assert sixes(numbers) == [[number] * 6 for number, *_ in blocks]
