@@ -117,7 +117,8 @@ fn Band.draw(self, index: Size, cloth: Cloth, top: Int, end: Int) -> Html {
     """
 }
 
-// The whole cut shows the print, and its seam allowance is tinted with the block's color.
+// The whole cut shows the print. Its seam allowance is tinted with the block's color, and is paler
+// so that the lines can be seen on dark cloth.
 fn marked_cut(block_index: Size, block: Block, cut_index: Size) -> Html {
   (cut, piece) = (block.cuts[cut_index], block.piece(cut_index))
   color = svg.hex(svg.block_color(block_index))
@@ -125,7 +126,8 @@ fn marked_cut(block_index: Size, block: Block, cut_index: Size) -> Html {
   marks = on_cloth("""
     <g stroke="#332e29" stroke-width="0.04" stroke-linejoin="round">
     <title>Block {block_index + 1}, with its tip at {report.place(cut.tip)}</title>
-    <polygon class="allowance" points="{svg.points(cut)}" fill="url(#print)" stroke="none"/>
+    <polygon class="allowance" points="{svg.points(cut)}" fill="url(#print)" fill-opacity="0.5"
+      stroke="none"/>
     <polygon class="cut" points="{svg.points(cut)}" fill="{color}" fill-opacity="0.4"/>
     <polygon class="piece" points="{svg.points(piece)}" fill="url(#print)" stroke-dasharray="0.15"/>
     <circle cx="{to_inches(piece.tip.x)}" cy="{to_inches(piece.tip.y)}"

@@ -146,7 +146,7 @@ def marks_in(group, inherited, outer=Transform()):
         tag = element.tag.removeprefix("{http://www.w3.org/2000/svg}")
         assert ATTRIBUTES.issuperset(element.attrib), element.attrib
         assert "opacity" not in element.attrib or element.get("class") == "cloth", element.attrib
-        assert "fill-opacity" not in element.attrib or element.get("class") == "cut", element.attrib
+        assert "fill-opacity" not in element.attrib or element.get("class") in ("allowance", "cut")
         attributes = inherited | element.attrib
         transform = parse_transform(element.get("transform", ""), outer)
         if tag == "g":
