@@ -53,6 +53,8 @@ pub fn Block.piece(self, index: Size) -> Triangle {
 
 // Returns the three blocks that these cuts can be sewn into, in the order of their TipCorners.
 pub fn Block.choices(self) -> List<Block> {
+  claim every choice in result { choice.wedge.template == @wedge.template }
+
   next = @with_next_tip()
   [self, next, next.with_next_tip()].sorted_by(block => Int(block.wedge.tip_corner()))
 }

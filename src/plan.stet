@@ -122,6 +122,11 @@ fn discount_likeness(edit candidates: List<Candidate>, chosen: Rosette) {
 }
 
 pub fn cut_stack(print: Print, stack: Stack, seam: Length) -> Plan {
+  claim result.layout.cloth == stack.cloth and result.layout.blocks.size == stack.piles
+  claim result.template.size == :height(stack.strip_height) and result.template.seam == seam
+  claim every block in result.layout.blocks { block.wedge.template == result.template }
+
+  template = Template { size: :height(stack.strip_height), seam }
   var layout = Layout(stack.cloth), scores = List<Scores>(), sewn = List<Rosette>()
   for pile in 0..stack.piles {
     choices = stack.cut_pile(pile, seam).choices()
@@ -134,7 +139,6 @@ pub fn cut_stack(print: Print, stack: Stack, seam: Length) -> Plan {
     sewn.push(rosettes[best])
   }
 
-  template = Template { size: :height(stack.strip_height), seam }
   Plan { layout, template, scores, dropped: 0, stack }
 }
 

@@ -17,6 +17,8 @@ pub type Stack {
 
 // Takes the fewest strips that give the piles that are wanted, or else the most that fit.
 pub fn Stack.new(cloth: Cloth, strip_height: Extent, wanted: Count) -> Stack {
+  claim result.cloth == cloth and result.strip_height == strip_height and result.piles <= wanted
+
   across = piles_across(cloth.width, strip_height)
   if across == 0 { return Stack { cloth, strip_height, strips: 0, piles: 0 } }
 

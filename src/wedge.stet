@@ -1,5 +1,5 @@
 // The equilateral triangle that's cut six times for a block, with its seam allowance.
-part proofs/clearance, proofs/rounding
+part proofs/clearance, proofs/level, proofs/rounding
 
 import vectors { Vec2, vec2 }
 import ./geometry { Coordinate, Point, Triangle }
@@ -94,12 +94,12 @@ pub fn Wedge.from_strip(height: Extent, seam: Length, points_up: Bool) -> Wedge 
   claim result.template.size == :height(height) and result.template.seam == seam
 
   padded = seam + rounding_margin
-  Wedge {
-    template: Template { size: :height(height), seam },
-    angle: if points_up { 0 } else { 180 },
-    cut: level_triangle(0, height, points_up),
-    finished: level_triangle(2 * padded, height - 3 * padded, points_up),
-  }
+  cut = level_triangle(0, height, points_up)
+  finished = level_triangle(2 * padded, height - 3 * padded, points_up)
+  proof level_cut_leaves_allowance(height, seam, points_up, cut, finished)
+
+  template = Template { size: :height(height), seam }
+  Wedge { template, angle: if points_up { 0 } else { 180 }, cut, finished }
 }
 
 // Makes a triangle with a level base, whose tip points at the origin from `gap` away.
@@ -114,7 +114,12 @@ fn level_triangle(gap: Length, height: Extent, points_up: Bool) -> Triangle {
 }
 
 // Returns how far a 60° line runs across while it falls by `height`, rounded down.
-pub fn slant(height: Int) -> Int { (height * height / 3).isqrt() }
+pub fn slant(height: Size) -> Size {
+  claim result <= height
+  claim 3 * result * result <= height * height < 3 * (result + 1) * (result + 1)
+
+  (height * height / 3).isqrt()
+}
 
 // Returns the same outline, with the next corner clockwise going to the middle of the block.
 pub fn Wedge.with_next_tip(self) -> Wedge {

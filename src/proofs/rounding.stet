@@ -16,25 +16,35 @@ proof fn rounding_keeps_allowance(
   claim leaves_allowance(cut, piece, template.seam)
 
   (outer, inner) = (template.exact_cut(), template.exact_finished())
-  exact_cut_has_room(template)
+  exact_cut_has_room(template.finished_height(), template.padded_seam(), template.seam)
+  turning_rounds_corners(outer, rotation, cut)
+  turning_rounds_corners(inner, rotation, piece)
   corner_clears(outer, inner.tip, rotation, cut, piece.tip, template.seam)
   corner_clears(outer, inner.second, rotation, cut, piece.second, template.seam)
   corner_clears(outer, inner.third, rotation, cut, piece.third, template.seam)
 }
 
-proof fn exact_cut_has_room(template: Template) {
-  spec outer = template.exact_cut()
-  spec inner = template.exact_finished()
-  claim outer.is_in_reach() and inner.is_in_reach()
-  claim outer.has_room_for(inner.tip, template.seam)
-  claim outer.has_room_for(inner.second, template.seam)
-  claim outer.has_room_for(inner.third, template.seam)
+proof fn turning_rounds_corners(exact: ExactTriangle, rotation: Direction, rounded: Triangle) {
+  require exact.is_in_reach(), rounded == exact.turned(rotation)
+  claim exact.rounds_to(rounded, rotation)
+}
 
-  (side, seam) = (template.finished_height() / from_tip.y, F64(template.seam) + 2.0)
-  prove (template.padded_seam() - seam).abs() <= 1e-6
-  prove (template.finished_height() - side * from_tip.y).abs() <= 1e-6
+// `height` is the finished triangle's, and `padded` is the seam with its margin.
+proof fn exact_cut_has_room(height: F64, padded: F64, seam: Length) {
+  spec outer = equilateral(0.0, height + 3.0 * padded)
+  spec inner = equilateral(2.0 * padded, height)
+
+  require 2150.0 <= height <= 7.8e7, (padded - (F64(seam) + 2.0)).abs() <= 1e-6
+
+  claim outer.is_in_reach() and inner.is_in_reach()
+  claim outer.has_room_for(inner.tip, seam)
+  claim outer.has_room_for(inner.second, seam)
+  claim outer.has_room_for(inner.third, seam)
+
+  side = height * 1.1547005383792517
+  prove (height - side * from_tip.y).abs() <= 1e-6
   prove (inner.second.x - side / 2.0).abs() <= 1e-5
-  prove (outer.second.x - side / 2.0 - 2.0 * seam * from_tip.y).abs() <= 1e-5
+  prove (outer.second.x - side / 2.0 - 2.0 * padded * from_tip.y).abs() <= 1e-5
 }
 
 spec fn ExactTriangle.is_in_reach(self) -> Bool {
