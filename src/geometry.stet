@@ -33,6 +33,13 @@ pub fn Triangle.with_next_tip(self) -> Triangle {
   Triangle { tip: @second, second: @third, third: @tip }
 }
 
+// The two are one piece of cloth, though their tips may be different corners of it.
+pub spec fn have_same_outline(a: Triangle, b: Triangle) -> Bool {
+  a == b
+    or (a.tip == b.second and a.second == b.third and a.third == b.tip)
+    or (a.tip == b.third and a.second == b.tip and a.third == b.second)
+}
+
 pub fn Triangle.bounds(self) -> Bounds {
   Bounds {
     left: min(@tip.x, min(@second.x, @third.x)),

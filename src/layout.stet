@@ -1,6 +1,6 @@
 // The cuts that have been marked on the cloth. A Layout can't hold cuts that break the rules,
 // however they were found.
-import ./geometry { Point, Triangle, are_apart }
+import ./geometry { Point, Triangle, are_apart, have_same_outline }
 import ./length { Extent }
 import ./repeat { Repeat }
 import ./wedge { Wedge, leaves_allowance }
@@ -51,15 +51,22 @@ pub fn Block.piece(self, index: Size) -> Triangle {
   @wedge.finished.moved(@cuts[index].tip)
 }
 
+pub spec fn Block.has_cuts_of(self, other: Block) -> Bool {
+  @wedge.template == other.wedge.template
+    and every i, cut in @cuts { have_same_outline(cut, other.cuts[i]) }
+}
+
 // Returns the three blocks that these cuts can be sewn into, in the order of their TipCorners.
 pub fn Block.choices(self) -> List<Block> {
-  claim every choice in result { choice.wedge.template == @wedge.template }
+  claim every choice in result { choice.has_cuts_of(self) }
 
   next = @with_next_tip()
   [self, next, next.with_next_tip()].sorted_by(block => Int(block.wedge.tip_corner()))
 }
 
 fn Block.with_next_tip(self) -> Block {
+  claim result.has_cuts_of(self)
+
   Block(@wedge.with_next_tip(), @cuts.map(cut => cut.second))
 }
 
@@ -90,6 +97,31 @@ pub type Layout { pub readonly cloth: Cloth, pub readonly blocks: List<Block> }
       }
     }
   }
+
+// A quilter can put another corner of a block in the middle, and its cuts will still match.
+pub proof fn any_corner_matches(layout: Layout, index: Size, choice: Block, cut: Size) {
+  spec cloth = layout.cloth
+
+  require index < layout.blocks.size, choice.has_cuts_of(layout.blocks[index]), cut < 6
+
+  claim cloth.repeat.position(choice.cuts[cut].tip) == cloth.repeat.position(choice.cuts[0].tip)
+  claim cloth.holds(choice.cuts[cut])
+
+  marked = layout.blocks[index].cuts
+  repeat.matches_all_over(
+    cloth.repeat,
+    marked[cut].tip,
+    choice.cuts[cut].tip,
+    marked[0].tip,
+    choice.cuts[0].tip,
+  )
+}
+
+// Two cuts stay apart, whichever corner of each she chooses.
+pub proof fn any_corners_are_apart(a: Triangle, new_a: Triangle, b: Triangle, new_b: Triangle) {
+  require have_same_outline(new_a, a), have_same_outline(new_b, b)
+  claim are_apart(new_a, new_b) == are_apart(a, b)
+}
 
 pub fn Layout.new(cloth: Cloth) -> Layout { Layout { cloth, blocks: [] } }
 

@@ -87,6 +87,13 @@ spec fn Options.are_met_by(self, chosen: Plan) -> Bool {
     }
     and chosen.template.seam == @seam.length
     and 1 <= layout.blocks.size <= @blocks
+    and @stack == (chosen.stack is not none)
+    and (if chosen.stack is some(stacked) {
+      stacked == Stack(layout.cloth, stacked.strip_height, @blocks)
+        and @height?.length == stacked.strip_height
+        and layout.blocks.size == stacked.piles
+        and every pile, block in layout.blocks { stacked.has_pile(pile, block) }
+    })
     and every block in layout.blocks {
       block.wedge.template == chosen.template
         and (@stack or block.wedge.angle % (@angle_step else 5) == 0)

@@ -7,7 +7,7 @@ import ./layout { Cloth, Count, Layout }
 import ./length { Extent, Length }
 import ./print { Print }
 import ./rosette { Rosette }
-import ./stack { Stack }
+import ./stack { Stack, any_corner_keeps_pile }
 import ./wedge { Template, Wedge }
 
 pub type AngleStep = Int where 1 <= it <= 360
@@ -62,7 +62,7 @@ pub fn make(print: Print, request: Request) -> Plan {
   spec cloth = result.layout.cloth
   claim cloth.width == request.width and cloth.length == request.length
   claim cloth.repeat == print.repeat
-  claim result.template == request.template
+  claim result.template == request.template and result.stack is none
   claim every block in result.layout.blocks { request.allows(block.wedge) }
   claim result.layout.blocks.size <= request.blocks
 
@@ -125,14 +125,22 @@ pub fn cut_stack(print: Print, stack: Stack, seam: Length) -> Plan {
   claim result.layout.cloth == stack.cloth and result.layout.blocks.size == stack.piles
   claim result.template.size == :height(stack.strip_height) and result.template.seam == seam
   claim every block in result.layout.blocks { block.wedge.template == result.template }
+  claim result.stack == stack
+  claim every pile, block in result.layout.blocks { stack.has_pile(pile, block) }
 
   template = Template { size: :height(stack.strip_height), seam }
   var layout = Layout(stack.cloth), scores = List<Scores>(), sewn = List<Rosette>()
   for pile in 0..stack.piles {
-    choices = stack.cut_pile(pile, seam).choices()
+    invariant layout.blocks.size == pile
+    invariant every block in layout.blocks { block.wedge.template == template }
+    invariant every index, block in layout.blocks { stack.has_pile(index, block) }
+
+    cuts = stack.cut_pile(pile, seam)
+    choices = cuts.choices()
     rosettes = choices.map(block => Rosette(print, block.piece(0)))
     rivals = rosettes.map(rosette => scores_beside(sewn, rosette))
     best = first_of_the_best(rivals)
+    proof any_corner_keeps_pile(stack, pile, cuts, choices[best])
 
     if not layout.add(choices[best]) { panic("a stack has cuts that break the layout's rules") }
     scores.push(rivals[best])

@@ -14,10 +14,14 @@ pub type Stack {
   pub readonly strips: Size,
   pub readonly piles: Size,
 }
+  claim @piles <= @strips * piles_across(@cloth.width, @strip_height)
+  claim @strips * @strip_height <= @cloth.length
+    and length_used(@cloth, @strips * @strip_height) <= @cloth.length
 
 // Takes the fewest strips that give the piles that are wanted, or else the most that fit.
 pub fn Stack.new(cloth: Cloth, strip_height: Extent, wanted: Count) -> Stack {
   claim result.cloth == cloth and result.strip_height == strip_height and result.piles <= wanted
+  claim (result.piles == wanted) == can_supply(cloth, strip_height, wanted)
 
   across = piles_across(cloth.width, strip_height)
   if across == 0 { return Stack { cloth, strip_height, strips: 0, piles: 0 } }
@@ -25,6 +29,14 @@ pub fn Stack.new(cloth: Cloth, strip_height: Extent, wanted: Count) -> Stack {
   var strips = min(wanted.ceil_div(across), cloth.length / strip_height)
   while length_used(cloth, strips * strip_height) > cloth.length { strips -= 1 }
   Stack { cloth, strip_height, strips, piles: min(wanted, strips * across) }
+}
+
+spec fn can_supply(cloth: Cloth, strip_height: Extent, wanted: Count) -> Bool {
+  across = piles_across(cloth.width, strip_height)
+  if across == 0 { return false }
+
+  depth = wanted.ceil_div(across) * strip_height
+  depth <= cloth.length and length_used(cloth, depth) <= cloth.length
 }
 
 // The first triangle takes two half sides, and each of the others one more. A half side is the
@@ -56,6 +68,22 @@ pub fn need(cloth: Cloth, strip_height: Extent, wanted: Count) -> Need {
   if to_buy > length.longest { :more_than_longest } else { :yards(Yards { length: to_buy }) }
 }
 
+// Whatever whole number of eighths she buys, she gets all her blocks exactly if it's at least what
+// she was told to buy.
+pub proof fn need_is_exact(cloth: Cloth, strip_height: Extent, wanted: Count, bought: Extent) {
+  spec piles = Stack(Cloth { ..cloth, length: bought }, strip_height, wanted).piles
+
+  require 8 * bought % length.yard == 0
+
+  claim match need(cloth, strip_height, wanted) {
+    :yards(told) => told.length > 0
+      and 8 * told.length % length.yard == 0
+      and (piles == wanted) == (bought >= told.length)
+    :more_than_longest => piles < wanted
+    :wider_cloth => piles == 0
+  }
+}
+
 // Layers, strips and piles are counted from 0.
 pub fn Stack.layer_top(self, layer: Size) -> Int {
   layer * whole_repeats(@cloth, @strips * @strip_height)
@@ -81,9 +109,34 @@ pub fn Stack.place(self, pile: Size) -> Place {
   Place { strip: pile / across, triangle: pile % across }
 }
 
+// The block has a cut in each layer, at the same place in each. That cut reaches from the top of
+// the pile's strip to its end, and the strip is inside the layer.
+pub spec fn Stack.has_pile(self, pile: Size, block: Block) -> Bool {
+  if pile >= @piles { return false }
+
+  strip = @place(pile).strip
+  first = block.cuts[0].bounds()
+  strip < @strips and every layer, cut in block.cuts {
+    bounds = cut.bounds()
+    bounds.left == first.left
+      and bounds.bottom == @layer_top(layer) + @strip_end(strip)
+      and bounds.top == bounds.bottom - @strip_height
+      and @layer_top(layer) <= bounds.top
+      and bounds.bottom <= @layer_end(layer) <= @cloth.length
+  }
+}
+
+pub proof fn any_corner_keeps_pile(stack: Stack, pile: Size, block: Block, choice: Block) {
+  require stack.has_pile(pile, block), choice.has_cuts_of(block)
+  claim stack.has_pile(pile, choice)
+
+  prove every layer, cut in choice.cuts { cut.bounds() == block.cuts[layer].bounds() }
+}
+
 // Returns a pile's six cuts, with their top or bottom corner as the tip.
 pub fn Stack.cut_pile(self, pile: Size, seam: Length) -> Block {
   require pile < @piles
+  claim @has_pile(pile, result)
 
   Place { strip, triangle } = @place(pile)
   points_up = triangle % 2 == 0
