@@ -80,26 +80,35 @@ of every cut's corners, and the map outlines and numbers them.
   tie goes to the top or bottom, and then to the left. Beside each block, the gallery shows what its
   other two corners would make, so you can overrule the choice without changing a cut.
 
+The time grows with the square of the number of blocks: about 1 second for 1,500, and 25 for 7,200.
+
 ## What's proved, and what's tested
 
 It's proved, of any plan that the command writes:
 
-- It's for the width, length, repeat, size, seam and angle step that were read from your options and
-  your print, and has no more blocks than you asked for. Reading them is only tested.
+- It's for the width, length, repeat, size or height, and seam that were read from your options and
+  your print, and has no more blocks than you asked for. It's a stack if you asked for one, and
+  otherwise follows your angle step. Reading them is only tested.
 - Each block has exactly six cuts, and each is the same triangle slid across the cloth, never
   mirrored.
 - Every cut, where it lies on the cloth, has at least the whole seam allowance outside its sewing
-  line on all three sides, at any size and angle. That the sewing line's sides measure `--size`, and
-  that the allowance isn't too wide, are only tested.
+  line on all three sides, at any size and angle. That the sewing line's sides measure `--size`, that
+  a sampled cut measures `--height`, and that the allowance isn't too wide, are only tested.
+- A stacked block has one cut in each layer, at the same place in each. That cut is exactly
+  `--height` tall, and lies wholly inside one strip.
 
 These rules are checked on every run, as each block is added, and the program would stop if the
 search broke one. It's proved that in a plan that passes the check:
 
 - A block's six cuts are whole repeats apart, so they match at every point.
 - Every cut lies on the cloth, and no two share even a sliver of it, though they may touch.
+- Both still hold if you put another of a block's corners in the middle. The gallery's other choices
+  are made of the same cuts, unmirrored, and have their whole allowance too.
 
-It's also proved that a block that fails the check leaves no cuts behind. The proofs end at the plan,
-whose lengths are whole numbers of 0.0001 inch. They don't say that a plan will be found.
+It's also proved that a block that fails the check leaves no cuts behind, and that the yards that are
+worked out for a stack have room for all of `--blocks`, while an eighth less doesn't. The proofs end
+at the plan and that number, whose lengths are whole numbers of 0.0001 inch. They don't say that a
+plan will be found, or that a stack's piles will pass the check.
 
 The rest is only tested:
 
@@ -108,6 +117,9 @@ The rest is only tested:
   test/tight_cloth.py checks that it answers in seconds when the cloth is nearly enough.
 - **The choice** of which rosettes to cut and to drop agrees with a plain model, and the scores agree
   with worked examples.
+- **A stack** has the layers, strips and triangles that a plain model cuts, its neighbors share their
+  knife lines, and each pile gets its best corner. test/stacks.py follows the list with a 60° ruler,
+  and compares that with the map's cuts, layers and strips, and the gallery's three choices.
 - **The pictures and the list** show the planned cuts. test/pictures.py runs the built program, reads
   each cut off the map's own rulers, and measures the rules again. It checks that no block in the
   gallery is mirrored, and that numbers, colors and scores match everywhere. In each run's first 12
