@@ -70,8 +70,8 @@ With `--stack`, you cut six matching layers from the top of the cloth, stack the
 the stack, and cut each strip into triangles. The list says where the layers and strips end, in place
 of every cut's corners, and the map outlines and numbers them.
 
-- **Layers** are the cloth's full width. Each of the first five has the fewest whole repeats that hold
-  the strips, and the sixth ends with its last strip.
+- **Layers** are the cloth's full width. Each of the first five has the fewest whole repeats that
+  hold the strips, and the sixth ends with its last strip.
 - **Strips** are `--height` tall. There are the fewest that give `--blocks`, or else as many as fit,
   and then you're told the yards that would give them all, rounded up to an eighth.
 - **Triangles** start at a strip's left edge, pointing up, and then alternate. Each pile of six is a

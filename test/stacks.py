@@ -56,7 +56,7 @@ def check_bands(listing, cutting_map, cloth):
 
 
 def check_gallery(gallery, blocks, pieces, size):
-    """Each block is beside two smaller ones that are made of the same pieces, and all are labeled."""
+    """Each block is beside two smaller ones made of the same pieces, and all are labeled."""
     drawn = sixes(gallery.of_class("piece"))
     middles = [rosette[0].corners()[0] for rosette in drawn]
     radii = [abs(rosette[0].corners()[1] - rosette[0].corners()[0]) for rosette in drawn]

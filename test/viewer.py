@@ -117,7 +117,7 @@ class Mark:
         return [self.transform.apply(corner) for corner in self.outline()]
 
     def paint_at(self, point):
-        """Returns the paint at a point of the page, or None. Outlines, text and tints don't count."""
+        """Returns the paint at a point of the page, or None. It skips outlines, text and tints."""
         point, style = self.transform.undo(point), self.attributes
         if float(style.get("fill-opacity", 1)) < 0.5:
             return None
