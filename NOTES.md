@@ -1,7 +1,13 @@
 # Notes
 
 ## Open questions
-None.
+- **If a flawed stack falls short, should it cut fewer strips when that gives more blocks?** More
+  strips can lengthen the layers, and so bring a flaw under more piles. It still cuts as many strips
+  as fit, since nothing is shifted to dodge a flaw. So a smaller `--blocks` can give more blocks,
+  even after "no block fits", and the last strips may give none.
+- **Are the yards to buy for this cloth, or for a new piece?** They're for a longer piece with the
+  same flaws, including any past today's end, so the same command with those yards gives every block.
+  A new piece with no flaws may need less.
 
 ## Rules that must always hold
 1. Every block has exactly six cuts.
@@ -16,6 +22,8 @@ None.
 9. Whichever corner goes to the middle, the six cuts match, aren't mirrored, have their whole
    allowance and overlap nothing.
 10. The yards that a stack says to buy are enough, and an eighth less isn't.
+11. No cut that's to be sewn has any part of a flaw in it, even in its seam allowance.
+12. Without `--flaw`, nothing about flaws shows in the list, the messages or the pictures.
 
 ## Other rules
 - Triangles are equilateral, so a block is a hexagon.
@@ -31,6 +39,11 @@ None.
 - A strip holds as many triangles as true 60° cuts would give. Rounding doesn't add up along it.
 - A pile's corners are compared by their unrounded scores. Products within a billionth of each
   other's size are a tie.
+- A pile is left out if a flaw is in any of its six cuts. It doesn't count toward `--blocks`, or
+  toward a later block's novelty, and the map doesn't draw it. Its strip keeps its number.
+- A flaw's numbers are rounded like other measurements, so a width that rounds to 0 is refused.
+  Cuts are kept off it by their unrounded corners, and not by the list's.
+- The map shows only the part of a flaw that's on the cloth.
 - Finding fewer blocks than were asked for is a success, with a message on standard error.
 - A run replaces the two pictures in its folder. If no block fits, it leaves the folder alone.
 - Runs that share a folder take turns to save. One that's cut short may leave a gallery with no map.
