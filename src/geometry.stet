@@ -62,6 +62,25 @@ fn Triangle.is_outside(self, from: Point, to: Point) -> Bool {
   turn(from, to, @tip) <= 0 and turn(from, to, @second) <= 0 and turn(from, to, @third) <= 0
 }
 
+// A triangle and a rectangle don't overlap if an edge of one has all of the other outside it.
+pub fn Triangle.misses(self, area: Bounds) -> Bool {
+  reach = @bounds()
+  reach.bottom <= area.top
+    or reach.top >= area.bottom
+    or reach.right <= area.left
+    or reach.left >= area.right
+    or area.is_outside(@tip, @second)
+    or area.is_outside(@second, @third)
+    or area.is_outside(@third, @tip)
+}
+
+fn Bounds.is_outside(self, from: Point, to: Point) -> Bool {
+  turn(from, to, Point { x: @left, y: @top }) <= 0
+    and turn(from, to, Point { x: @right, y: @top }) <= 0
+    and turn(from, to, Point { x: @right, y: @bottom }) <= 0
+    and turn(from, to, Point { x: @left, y: @bottom }) <= 0
+}
+
 // A place in a triangle, given by how strongly each corner pulls on it. Unlike a Point, it can lie
 // between whole units.
 pub spec data Blend { tip: Int, second: Int, third: Int }
