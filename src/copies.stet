@@ -1,4 +1,5 @@
 // Searches the remaining cloth for the six copies of a wedge that a block needs.
+import ./flaw { Flaw }
 import ./geometry { Point, Triangle, are_apart }
 import ./layout { Block, Cloth, Layout, cuts_per_block }
 import ./length { Extent }
@@ -21,16 +22,21 @@ fn find_tips(layout: Layout, shape: Triangle, position: Point) -> List<Point>? {
   reach = shape.bounds()
   height = cloth.repeat.height
   var ahead = layout.cuts().sorted_by(cut => -cut.bounds().top), nearby = List<Triangle>()
+  var flaws_ahead = cloth.flaws.sorted_by(each => -each.down), flaws_nearby = List<Flaw>()
   var free = List<Point>(), chosen = List<Triangle>()
   for top in 0..=cloth.length by spacing(height, reach.bottom - reach.top) {
-    // Only the marked cuts that reach into this row can be in its way.
+    // Only the marked cuts and the flaws that reach into this row can be in its way.
     reached = ahead.partition_point(cut => cut.bounds().top >= top + height + reach.bottom)
     nearby.append(ahead.split_off(reached))
     nearby.retain(cut => cut.bounds().bottom > top + reach.top)
+    flaws_reached = flaws_ahead.partition_point(each => each.down >= top + height + reach.bottom)
+    flaws_nearby.append(flaws_ahead.split_off(flaws_reached))
+    flaws_nearby.retain(each => each.bounds().bottom > top + reach.top)
 
     for first in top_row {
       cut = first.moved(Point { x: 0, y: top })
       if not cloth.holds(cut) or not is_clear_of(cut, nearby) { continue }
+      if not flaw.all_spare(flaws_nearby, cut) { continue }
       free.push(cut.tip)
       if is_clear_of(cut, chosen) { chosen.push(cut) }
       if chosen.size == cuts_per_block { return chosen.map(each => each.tip) }

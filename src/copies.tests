@@ -24,6 +24,12 @@ test "copies follow a half drop" {
     == [at(2, 4), at(8, 1), at(14, 4), at(2, 10), at(8, 7), at(14, 10)]
 }
 
+test "a copy with a flaw in it gives way to the next, and the flaw doesn't repeat" {
+  flaws = [Flaw { across: 8 * inch, down: 2 * inch, width: 1, length: 1 }]
+  expect tips(find_block(Layout(Cloth { ..layout_of(36 * inch).cloth, flaws }), small, at(2, 1)))
+    == [at(2, 1), at(14, 1), at(2, 7), at(8, 7), at(14, 7), at(2, 13)]
+}
+
 test "a block needs cloth up to the last thread of its seam allowance" {
   needed = 7 * inch + small.cut.bounds().bottom
   expect find_block(layout_of(needed), small, at(2, 1)) is not none
@@ -46,6 +52,7 @@ fn model_free_cuts(layout: Layout, wedge: Wedge, position: Point) -> List<Triang
     for x in 0..=layout.cloth.width by inch {
       if layout.cloth.repeat.position(Point { x, y }) != position { continue }
       cut = wedge.cut.moved(Point { x, y })
+      if layout.cloth.flaws.any(each => not each.spares(cut)) { continue }
       if layout.cloth.holds(cut) and layout.cuts().all(other => are_apart(cut, other)) {
         free.push(cut)
       }
@@ -62,6 +69,16 @@ fn model_can_supply(cuts: [Triangle], count: Int) -> Bool {
     or model_can_supply(cuts[1..], count)
 }
 
+// Its edges are on whole inches, as the tips are, so that cuts often touch it.
+fn draw_flaw(edit rng: random.Rng) -> Flaw {
+  Flaw {
+    across: rng.below(22) * inch,
+    down: rng.below(22) * inch,
+    width: max(rng.below(8) * inch, 1),
+    length: max(rng.below(16) * inch, 1),
+  }
+}
+
 test "a block is found exactly when the remaining cloth can supply six" (seed: u32) {
   var rng = random.new(seed)
   height = rng.between(2, 7)
@@ -72,7 +89,8 @@ test "a block is found exactly when the remaining cloth can supply six" (seed: u
   }
 
   cloth = Cloth { width: rng.between(8, 22) * inch, length: rng.between(8, 22) * inch, repeat }
-  var layout = Layout(cloth)
+  flaws = List.filled_by(each(0, 1, 4), _ => draw_flaw(edit rng))
+  var layout = Layout(Cloth { ..cloth, flaws })
   for _ in 0..8 {
     wedge =
       Wedge(Template { size: :side(rng.between(inch, 5 * inch)), seam: inch / 4 }, rng.below(360))

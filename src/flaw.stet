@@ -11,6 +11,8 @@ pub fn Flaw.bounds(self) -> Bounds {
 // A cut that only touches the flaw is spared.
 pub fn Flaw.spares(self, cut: Triangle) -> Bool { cut.misses(@bounds()) }
 
+pub fn all_spare(flaws: [Flaw], cut: Triangle) -> Bool { flaws.all(flaw => flaw.spares(cut)) }
+
 pub Flaw is Shown {
   fn text(self) -> Text {
     "{inches(@across)},{inches(@down)},{inches(@width)}x{inches(@length)}"

@@ -1,5 +1,6 @@
 // The cuts that have been marked on the cloth. A Layout can't hold cuts that break the rules,
 // however they were found.
+import ./flaw { Flaw }
 import ./geometry { Point, Triangle, are_apart, have_same_outline }
 import ./length { Extent }
 import ./repeat { Repeat }
@@ -9,7 +10,7 @@ pub const cuts_per_block = 6
 
 pub type Count = Int where it >= 1
 
-pub data Cloth { width: Extent, length: Extent, repeat: Repeat }
+pub data Cloth { width: Extent, length: Extent, repeat: Repeat, flaws: List<Flaw> = [] }
 
 pub fn Cloth.holds(self, cut: Triangle) -> Bool {
   claim result == cut.corners().all(corner => 0 <= corner.x <= @width and 0 <= corner.y <= @length)
@@ -75,6 +76,11 @@ pub type Layout { pub readonly cloth: Cloth, pub readonly blocks: List<Block> }
     every cut in block.cuts { @cloth.holds(cut) }
   }
 
+  // No cut has a flaw in it. A cut includes its seam allowance.
+  claim every block in @blocks {
+    every cut in block.cuts { flaw.all_spare(@cloth.flaws, cut) }
+  }
+
   // A block's cuts all come from the same position in the repeat.
   claim every block in @blocks {
     every a in block.cuts {
@@ -129,6 +135,7 @@ pub fn Layout.new(cloth: Cloth) -> Layout { Layout { cloth, blocks: [] } }
 pub spec fn Layout.can_supply(self, block: Block) -> Bool {
   every i, cut in block.cuts {
     @cloth.holds(cut)
+      and flaw.all_spare(@cloth.flaws, cut)
       and @cloth.repeat.position(cut.tip) == @cloth.repeat.position(block.cuts[0].tip)
       and (every j in 0..i { are_apart(cut, block.cuts[j]) })
       and every marked in @blocks {
@@ -146,6 +153,7 @@ pub fn Layout.add(edit self, block: Block) -> Bool {
   repeat = @cloth.repeat
   for i, cut in block.cuts {
     if not @cloth.holds(cut) or not @is_uncut(cut) { return false }
+    if not flaw.all_spare(@cloth.flaws, cut) { return false }
     if repeat.position(cut.tip) != repeat.position(block.cuts[0].tip) { return false }
     if not block.cuts[..i].all(earlier => are_apart(cut, earlier)) { return false }
   }

@@ -58,3 +58,10 @@ test "any corner of a pile can go to the middle, without moving a cut" {
     }
   }
 }
+
+test "a pinhole in one cut's seam allowance refuses all six" {
+  pinhole = Flaw { across: 32 * inch, down: inch / 8, width: 1, length: 1 }
+  var layout = Layout(Cloth { ..empty_layout().cloth, flaws: [pinhole] })
+  expect not layout.add(Block(small, row_from(2, 0)))
+  expect layout.add(Block(small, row_from(2, 1)))
+}

@@ -2,6 +2,7 @@
 // each pile in a stack.
 import random
 import ./copies
+import ./flaw { Flaw }
 import ./geometry { Point }
 import ./layout { Cloth, Count, Layout }
 import ./length { Extent, Length }
@@ -32,6 +33,7 @@ pub data Request {
   samples: SampleCount,
   angle_step: AngleStep,
   seed: Int,
+  flaws: List<Flaw> = [],
 }
 
 pub spec fn Request.allows(self, wedge: Wedge) -> Bool {
@@ -61,12 +63,13 @@ pub fn make(print: Print, request: Request) -> Plan {
   // A layout's rules speak of its own cloth and wedges, so those have to be the ones asked for.
   spec cloth = result.layout.cloth
   claim cloth.width == request.width and cloth.length == request.length
-  claim cloth.repeat == print.repeat
+  claim cloth.repeat == print.repeat and cloth.flaws == request.flaws
   claim result.template == request.template and result.stack is none
   claim every block in result.layout.blocks { request.allows(block.wedge) }
   claim result.layout.blocks.size <= request.blocks
 
-  var layout = Layout(Cloth { width: request.width, length: request.length, repeat: print.repeat })
+  Request { width, length, flaws, .. } = request
+  var layout = Layout(Cloth { width, length, repeat: print.repeat, flaws })
   var scores = List<Scores>(), dropped = 0
   var waiting = sample(print, request)
   put_best_last(edit waiting)

@@ -42,7 +42,8 @@ test "a rosette that the cloth can't supply is dropped, and later ones are still
 
 // Follows README.md: the highest product goes next, and a look-alike never gets a turn.
 fn model_plan(print: Print, request: Request) -> Plan {
-  var layout = Layout(Cloth { width: request.width, length: request.length, repeat: print.repeat })
+  Request { width, length, flaws, .. } = request
+  var layout = Layout(Cloth { width, length, repeat: print.repeat, flaws })
   var sewn = List<Rosette>(), scores = List<Scores>(), dropped = 0
 
   // Of two that tie, the later sample goes first.
@@ -72,6 +73,24 @@ test "as the cloth runs out, each sample is cut, dropped or passed over as the m
   (plan, model) = (make(print, request), model_plan(print, request))
   expect plan == model
   expect plan.dropped > 0 and plan.layout.blocks.size > 1
+}
+
+test "with cloth to spare, flaws move the cuts and leave the same rosettes" {
+  print = print_file.parse(night_garden)
+  request = Request { ..usual, length: 10 * yard }
+  flaws = [Flaw.read("0,0,30x40") else panic("this is a flaw")]
+  (sound, flawed) = (make(print, request), make(print, Request { ..request, flaws }))
+  expect flawed.scores == sound.scores and flawed.layout.cuts() != sound.layout.cuts()
+  expect flawed.layout.blocks.map(each => each.wedge) == sound.layout.blocks.map(each => each.wedge)
+}
+
+test "a rosette that a flaw leaves short is dropped, as the model says" {
+  print = print_file.parse(night_garden)
+  flaws = [Flaw.read("0,20,42x1/32") else panic("this is a flaw")]
+  request = Request { ..usual, length: yard, blocks: 100, samples: 40, flaws }
+  plan = make(print, request)
+  expect plan == model_plan(print, request)
+  expect plan.dropped > make(print, Request { ..request, flaws: [] }).dropped
 }
 
 test "five repeats can't supply any rosette" {
