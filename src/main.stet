@@ -91,7 +91,7 @@ spec fn Options.are_met_by(self, chosen: Plan) -> Bool {
     and (if chosen.stack is some(stacked) {
       stacked == Stack(layout.cloth, stacked.strip_height, @blocks)
         and @height?.length == stacked.strip_height
-        and layout.blocks.size == stacked.piles
+        and layout.blocks.size == stacked.piles()
         and every pile, block in layout.blocks { stacked.has_pile(pile, block) }
     })
     and every block in layout.blocks {

@@ -125,7 +125,7 @@ fn discount_likeness(edit candidates: List<Candidate>, chosen: Rosette) {
 }
 
 pub fn cut_stack(print: Print, stack: Stack, seam: Length) -> Plan {
-  claim result.layout.cloth == stack.cloth and result.layout.blocks.size == stack.piles
+  claim result.layout.cloth == stack.cloth and result.layout.blocks.size == stack.piles()
   claim result.template.size == :height(stack.strip_height) and result.template.seam == seam
   claim every block in result.layout.blocks { block.wedge.template == result.template }
   claim result.stack == stack
@@ -133,7 +133,7 @@ pub fn cut_stack(print: Print, stack: Stack, seam: Length) -> Plan {
 
   template = Template { size: :height(stack.strip_height), seam }
   var layout = Layout(stack.cloth), scores = List<Scores>(), sewn = List<Rosette>()
-  for pile in 0..stack.piles {
+  for pile in 0..stack.piles() {
     invariant layout.blocks.size == pile
     invariant every block in layout.blocks { block.wedge.template == template }
     invariant every index, block in layout.blocks { stack.has_pile(index, block) }

@@ -38,7 +38,7 @@ fn stacked_cuts(plan: Plan, stacked: Stack) -> Text {
 }
 
 pub fn pile(stacked: Stack, index: Size, block: Block) -> Text {
-  stack.Place { strip, triangle } = stacked.place(index)
+  stack.Place { strip, triangle } = stacked.places[index]
   "strip {strip + 1}, triangle {triangle + 1}, {tip_corner(block)}"
 }
 

@@ -94,12 +94,16 @@ pub fn Wedge.from_strip(height: Extent, seam: Length, points_up: Bool) -> Wedge 
   claim result.template.size == :height(height) and result.template.seam == seam
 
   padded = seam + rounding_margin
-  cut = level_triangle(0, height, points_up)
+  cut = strip_cut(height, points_up)
   finished = level_triangle(2 * padded, height - 3 * padded, points_up)
   proof level_cut_leaves_allowance(height, seam, points_up, cut, finished)
 
   template = Template { size: :height(height), seam }
   Wedge { template, angle: if points_up { 0 } else { 180 }, cut, finished }
+}
+
+pub fn strip_cut(height: Extent, points_up: Bool) -> Triangle {
+  level_triangle(0, height, points_up)
 }
 
 // Makes a triangle with a level base, whose tip points at the origin from `gap` away.
