@@ -3,6 +3,7 @@ import cli
 import io
 import system
 import ./cutting_map
+import ./flaw { Flaw }
 import ./gallery
 import ./layout { Cloth, Count }
 import ./length { Inches, Yards, inch }
@@ -23,6 +24,7 @@ data Options {
   height: Inches?,                               // or a cut triangle's height, with its allowances
   width: Inches = Inches { length: 42 * inch },  // the cloth's width, inside its selvages
   seam: Inches = Inches { length: inch / 4 },    // the seam allowance
+  flaws: List<Flaw>,                             // a rectangle that no cut may take in
   blocks: Count = 12,                            // the most blocks to cut
   stack: Bool,                                   // cut strips through six layers, by --height
   samples: SampleCount?,                         // rosettes to choose among (3000 by default)
@@ -48,6 +50,7 @@ Options is cli.Cli {
   height as "--height INCHES"
   width as "--width INCHES"
   seam as "--seam INCHES"
+  flaws as "--flaw ACROSS,DOWN,WIDTHxLENGTH"
   angle_step as "--angle-step DEGREES"
 }
 
@@ -65,12 +68,19 @@ fn Options.request(self) -> Request {
     samples: @samples else 3000,
     angle_step: @angle_step else 5,
     seed: @seed else 1,
+    flaws: @flaws,
   }
 }
 
 fn Options.make_plan(self, print: Print) -> Plan {
   if @stack and @height is some(height) {
-    cloth = Cloth { width: @width.length, length: @yards.length, repeat: print.repeat }
+    cloth = Cloth {
+      width: @width.length,
+      length: @yards.length,
+      repeat: print.repeat,
+      flaws: @flaws,
+    }
+
     plan.cut_stack(print, Stack(cloth, height.length, @blocks), @seam.length)
   } else {
     plan.make(print, @request())
@@ -81,6 +91,7 @@ spec fn Options.are_met_by(self, chosen: Plan) -> Bool {
   layout = chosen.layout
   layout.cloth.width == @width.length
     and layout.cloth.length == @yards.length
+    and layout.cloth.flaws == @flaws
     and match chosen.template.size {
       :side(side) => @size?.length == side
       :height(height) => @height?.length == height

@@ -330,3 +330,108 @@ test "a stack needs --height, and refuses the sampling options at any value" wit
       == refused(2, "--stack {message} (see --help)")
   })
 }
+
+// The one sample has seven copies, 9 inches apart, of which the first has its tip at 4.625,5.125.
+fn run_with_flaws(flaws: Str) -> CommandResult {
+  print = "repeat 9x9\nground navy\ncircle gold at 4,4 radius 2\nrectangle red at 6,6 size 3x2\n"
+  write_file("cloth.print", print)
+  options = "--yards 1-3/4 --width 9 --size 2 --samples 1 --angle-step 360 --blocks 1"
+  run_command("cloth.print out {options} {flaws}")
+}
+
+test "only the copy with a flaw in it, or in its allowance, is passed over" with scenarios {
+  heading = """
+    1 block (6 cuts) from 9 in by 63 in of cloth.
+    Cut triangles 2.483 in tall. With 0.25 in seams, their sides finish at 2 in.
+    Corners are inches across,down from the cloth's top left. The tip comes first.
+
+    Block 1, turned 0°: contrast 32, variety 49, novelty 100
+
+    """
+  var copies: List<Text> = [
+    "      4.625,5.125     6.058,7.608     3.192,7.608\n",
+    "     4.625,14.125    6.058,16.608    3.192,16.608\n",
+    "     4.625,23.125    6.058,25.608    3.192,25.608\n",
+    "     4.625,32.125    6.058,34.608    3.192,34.608\n",
+    "     4.625,41.125    6.058,43.608    3.192,43.608\n",
+    "     4.625,50.125    6.058,52.608    3.192,52.608\n",
+    "     4.625,59.125    6.058,61.608    3.192,61.608\n",
+  ]
+
+  (flaws, unused) = each(
+    ("--flaw 4,24,1x1", 2),
+    ("--flaw 3-1/4,14-1/8,1/2x1/2 --flaw 4-1/2,7.5,1/16x1/16", 0),
+    ("--flaw 20,100,2x2 --flaw 0,33,42x1/32 --flaw 0,32,1x2", 3),
+    ("--flaw 0,0,9x5-1/8", 6),
+  )
+
+  _ = copies.remove(unused)
+  listed = heading + copies.join("")
+  with_prints(() => {
+    expect run_with_flaws(flaws) == CommandResult { stdout: listed }
+  })
+}
+
+test "cloth that's all flaw gives no block" with scenarios {
+  with_prints(() => {
+    expect run_with_flaws("--flaw 0,0,9x63") == refused(
+      1,
+      "no sampled rosette fits six times: try more --samples, more yards or a smaller size",
+    )
+    expect read_file("out/cutting-map.svg") is none
+  })
+}
+
+test "any mistake in a flaw names the option" with scenarios {
+  flaw = each("3,10", "3,10,0x2", "-3,10,2x2", "3,10,9001x2", "-x", "", "1,1,1x1 --flaw=")
+  with_prints(() => {
+    result = run_with_flaws("--flaw {flaw}")
+    expect result.exit_code == 2 and result.stdout == "" and result.stderr.contains("--flaw")
+  })
+}
+
+test "flaws that only touch a stack's cuts, or lie in its scrap, cost nothing" with scenarios {
+  options = "--yards 4 --width 8 --height 3-3/4 --blocks 3"
+  with_prints(() => {
+    expect run_stack("repeat 24x24\n", "{options} --flaw 0,7-1/2,8x16-1/2 --flaw 0,0,1x1")
+      == run_stack("repeat 24x24\n", options)
+  })
+}
+
+test "a stack's triangles keep their numbers past a flaw, and its blocks close up" with scenarios {
+  print = "repeat 12x6\nground navy\ncircle gold at 3,3 radius 1-1/4\n"
+    + "rectangle red at 11,1 size 7x1\n"
+  options = "--yards 1 --width 16 --height 3-3/4 --blocks 3 --flaw 8-1/2,0,1/4x36"
+  with_prints(() => {
+    expect run_stack(print, options) == CommandResult {
+      stdout: """
+        3 blocks (18 cuts) from 16 in by 36 in of cloth.
+        Cut triangles 3.75 in tall. With 0.25 in seams, their sides finish at 3.46 in.
+        Layers end at 6, 12, 18, 24, 30, 33.75 in. Stack them right side up, tops together.
+        Strips end at 3.75 in.
+
+        Block 1, strip 1, triangle 1, top corner: contrast 40, variety 67, novelty 100
+        Block 2, strip 1, triangle 2, bottom corner: contrast 23, variety 17, novelty 63
+        Block 3, strip 1, triangle 6, right corner: contrast 32, variety 50, novelty 49
+
+        """,
+    }
+  })
+}
+
+test "a stack that a flaw leaves short says the yards that get past it" with scenarios {
+  options = "--width 8 --height 4 --blocks 2 --flaw 0,1,8x1/32"
+  with_prints(() => {
+    expect run_stack("repeat 4x4", "{options} --yards 1-1/4")
+      == refused(1, "no block fits: it takes 1.375 yards to cut 2")
+
+    enough = run_stack("repeat 4x4", "{options} --yards 1.375")
+    expect enough.exit_code == 0 and enough.stderr == ""
+    expect enough.stdout.lines()[3..] == [
+      "Strips end at 4, 8 in.",
+      "",
+      "Block 1, strip 2, triangle 1, top corner: contrast 0, variety 0, novelty 100",
+      "Block 2, strip 2, triangle 2, bottom corner: contrast 0, variety 0, novelty 0",
+    ]
+  })
+}
