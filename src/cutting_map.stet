@@ -1,6 +1,7 @@
 // Draws the cloth with every cut marked on it, between rulers.
 import markup
 import vectors { vec2 }
+import ./flaw { Flaw }
 import ./geometry { Point }
 import ./layout { Block, Cloth }
 import ./length { inch, to_inches }
@@ -16,6 +17,11 @@ const cloth_top = svg.header_height + 24.0
 
 // The notes need this much, however narrow the cloth is.
 const min_page_width = 760.0
+
+const flaw_color = "#d50000"
+
+// A flaw that's too thin to show its hatching gets a ring.
+const min_hatched_pixels = 8.0
 
 // A band's outline runs past the cloth's right edge by its overhang, to hold its label.
 table Band | title: Str | color: Str | line_width: F64 | font_size: F64 | overhang: F64 {
@@ -35,6 +41,8 @@ pub fn draw(print: Print, plan: Plan) -> Text {
     body.append(layers_and_strips(stacked))
     drawn_width += Band.layer.overhang
   }
+
+  if not cloth.flaws.is_empty() { body.append(marked_flaws(cloth)) }
 
   key =
     "Cut on the solid lines and sew on the dashed ones. Each dot goes to the middle of its block."
@@ -136,4 +144,79 @@ fn marked_cut(block_index: Size, block: Block, cut_index: Size) -> Html {
 
   middle = (on_page(piece.tip) + on_page(piece.second) + on_page(piece.third)) / 3.0
   "{marks}{svg.badge(block_index, middle.x, middle.y, min(10.0, 5.0 * side))}\n"
+}
+
+// The part of a flaw that's on the cloth, in the page's pixels.
+data Patch { flaw: Flaw, x: F64, y: F64, width: F64, height: F64 }
+
+fn patch_of(flaw: Flaw, cloth: Cloth) -> Patch? {
+  if flaw.across >= cloth.width or flaw.down >= cloth.length { return none }
+
+  corner = on_page(Point { x: flaw.across, y: flaw.down })
+  width = pixels(min(flaw.width, cloth.width - flaw.across))
+  height = pixels(min(flaw.length, cloth.length - flaw.down))
+  Patch { flaw, x: corner.x, y: corner.y, width, height }
+}
+
+// The largest go first and the rings last, so that nothing hides a pinhole.
+fn marked_flaws(cloth: Cloth) -> List<Html> {
+  var patches = cloth.flaws.filter_map(each => patch_of(each, cloth))
+  patches.sort_by(patch => (-patch.width * patch.height, "{patch.flaw}"))
+  hatching: Html = """
+    <defs><pattern id="flaw" patternUnits="userSpaceOnUse" width="6" height="6"
+      patternTransform="rotate(45)">
+    <rect width="6" height="6" fill="white"/><rect width="2" height="6" fill="{flaw_color}"/>
+    </pattern></defs>
+
+    """
+  var marks: List<Html> = [hatching]
+  for patch in patches { marks.push(patch.area()) }
+  for patch in patches { marks.push(patch.label()) }
+  marks + patches.filter_map(patch => patch.ring())
+}
+
+fn Patch.area(self) -> Html {
+  """
+    <rect class="flaw" x="{@x}" y="{@y}" width="{@width}" height="{@height}" fill="url(#flaw)"
+      stroke="{flaw_color}" stroke-width="1.5" stroke-linejoin="round"/>
+
+    """
+}
+
+// A crease's ring stays close, so that it doesn't hide the sewing lines of the cuts beside it.
+fn Patch.ring_gap(self) -> F64? {
+  if min(@width, @height) >= min_hatched_pixels { return none }
+  if max(@width, @height) < min_hatched_pixels { 8.0 } else { 3.5 }
+}
+
+// A ring has white on both sides, so that it shows on any print.
+fn Patch.ring(self) -> Html? {
+  gap = try @ring_gap()
+  outline: Html = """
+    <rect class="ring" x="{@x - gap}" y="{@y - gap}" width="{@width + 2.0 * gap}"
+      height="{@height + 2.0 * gap}" rx="{gap}" fill="none"/>
+    """
+  ring: Html = """
+    <g stroke="white" stroke-width="4">{outline}</g>
+    <g stroke="{flaw_color}" stroke-width="2">{outline}</g>
+
+    """
+  ring
+}
+
+// The word goes on a flaw that has room for it, and otherwise beside its longer edge.
+fn Patch.label(self) -> Html {
+  var x = @x + @width / 2.0, y = @y + @height / 2.0
+  if @width < 40.0 or @height < 20.0 {
+    gap = @ring_gap() else 0.0
+    if @height > @width { x = @x + @width + gap + 20.0 } else { y = @y + @height + gap + 10.0 }
+  }
+
+  """
+    <g transform="translate({x} {y})" font-family="sans-serif" font-size="12"
+      font-weight="bold" text-anchor="middle"><title>Flaw {@flaw}</title>
+    <text dy="0.35em" stroke="white" stroke-width="5" stroke-linejoin="round">Flaw</text>
+    <text dy="0.35em" fill="{flaw_color}">Flaw</text></g>
+
+    """
 }

@@ -435,3 +435,13 @@ test "a stack that a flaw leaves short says the yards that get past it" with sce
     ]
   })
 }
+
+test "the order of the flaws changes nothing, and only a flawed map mentions one" with scenarios {
+  command = "stripe out --yards 1 --blocks 2 {each("--size 3 --samples 30", "--stack --height 3")}"
+  with_prints(() => {
+    flawed = pictures_from("{command} --flaw 2,2,1x1 --flaw 9,1,1x1 --flaw 0,0,4x4")
+    expect pictures_from("{command} --flaw 0,0,4x4 --flaw 9,1,1x1 --flaw 2,2,1x1") == flawed
+    expect flawed.map is some(marked) and marked.count(`class="flaw"`) == 3
+    expect pictures_from(command).map is some(map) and not map.lower_ascii().contains("flaw")
+  })
+}

@@ -3,6 +3,7 @@
 
 Points are complex numbers, in inches.
 """
+import functools
 import itertools
 import os
 import pathlib
@@ -250,11 +251,58 @@ def check_cuts(cuts, pieces, fabric, options):
         check_same_position(block, fabric.repeat)
 
 
-def check(path, **options):
+def trim(outline, edge):
+    """Returns the part of a convex outline that's inside an edge."""
+    kept = []
+    for start, end in edges(outline):
+        before, after = depth(start, edge), depth(end, edge)
+        if before > 1e-9:
+            kept.append(start)
+        if (before > 1e-9) != (after > 1e-9):
+            kept.append(start + (end - start) * (before - 1e-9) / (before - after))
+    return kept
+
+
+def check_flaws(cutting_map, cuts, cloth, flaws):
+    """No cut has any of a flaw in it, and the map marks the part of each that's on the cloth."""
+    on_cloth = []
+    for across, down, width, length in flaws:
+        right, bottom = min(across + width, cloth.real), min(down + length, cloth.imag)
+        if across < right and down < bottom:
+            corners = (across, down), (right, down), (right, bottom), (across, bottom)
+            on_cloth.append([complex(round(x, 4), round(y, 4)) for x, y in corners])
+
+    for flaw, cut in itertools.product(on_cloth, cuts):
+        assert not functools.reduce(trim, edges(cut), flaw), (flaw, cut)
+
+    measure = read_rulers(cutting_map, cloth)
+    labels = [mark.place() for mark in cutting_map.marks if mark.text == "Flaw"]
+    rings = [mark.corners() for mark in cutting_map.of_class("ring")]
+    for mark in cutting_map.of_class("flaw"):
+        on_cloth.remove([measure(corner) for corner in mark.corners()])
+        first, _, last, _ = mark.corners()
+        middle = (first + last) / 2
+        assert cutting_map.top_mark(middle).attributes["fill"] == "url(#flaw)"
+        assert any(
+            first.real < label.real < last.real + 30 and first.imag < label.imag < last.imag + 20
+            and cutting_map.shows(label) for label in labels
+        ), middle
+
+        # The flaw, or else a ring around it, is at least 7 pixels each way.
+        around = [end - start for start, _, end, _ in rings if abs(start + end - 2 * middle) < 1e-6]
+        assert any(min(size.real, size.imag) >= 7 for size in [last - first, *around]), middle
+    assert not on_cloth, on_cloth
+
+
+def arguments(options, flaws):
+    named = [f"--{option}={value}" for option, value in options.items()]
+    return named + ["--flaw={},{},{}x{}".format(*flaw) for flaw in flaws]
+
+
+def check(path, flaws=(), **options):
     fabric = Fabric(path.read_text(encoding="utf-8"))
     cloth = complex(options["width"], options["yards"] * 36)
-    arguments = [f"--{option}={value}" for option, value in options.items()]
-    command = [os.environ["PROGRAM"], path, "quilt", *arguments]
+    command = [os.environ["PROGRAM"], path, "quilt", *arguments(options, flaws)]
     listing = subprocess.run(command, check=True, stdout=subprocess.PIPE, encoding="utf-8").stdout
     cutting_map, gallery = Picture("quilt/cutting-map.svg"), Picture("quilt/gallery.svg")
     cuts, pieces = measure_map(cutting_map, cloth)
@@ -265,6 +313,7 @@ def check(path, **options):
         assert all(abs(a - b) < 0.001 for a, b in zip(cut, line)), line
 
     check_cuts(cuts, pieces, fabric, options)
+    check_flaws(cutting_map, cuts, cloth, flaws)
     check_gallery(gallery, pieces, drawn_side(options))
     check_labels(listing, gallery, cutting_map)
     check_summary(listing, (gallery, cutting_map), cuts, options)
@@ -281,10 +330,19 @@ GARDEN = PROJECT / "prints/night-garden.print"
 STRIPE = PROJECT / "prints/folk-stripe.print"
 LOPSIDED = PROJECT / "test/lopsided.print"
 
+# A stain, a pinhole, two creases, a lost corner with a snag in it, and two that are off the cloth.
+FLAWS = [
+    (3, 10, 2, 1.5), (20, 5, 0.0001, 0.0001), (0, 17, 50, 0.03), (8, 0, 0.03, 9000),
+    (38, 30, 0.0625, 0.0625), (36, 28, 20, 9000), (42, 1, 1, 1), (9000, 9000, 9000, 9000),
+]
+
 if __name__ == "__main__":
     assert check(GARDEN, yards=2, width=42, size=4, seam=0.25, blocks=12) == 12
     assert check(LOPSIDED, yards=2.5, width=40.5, size=3.5, seam=0.5, blocks=12) == 12
     assert check(STRIPE, yards=1, width=42, height=3.75, seam=0.25, blocks=3) == 3
+
+    # Flawed cloth, cut until it runs out.
+    assert 12 < check(GARDEN, FLAWS, yards=2, width=42, size=3, seam=0.25, blocks=100) < 100
 
     # Cuts that are larger than the repeat, until the cloth runs out.
     assert 1 < check(STRIPE, yards=3, width=44, size=7.5, seam=0.375, blocks=100) < 100

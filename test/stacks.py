@@ -7,7 +7,7 @@ import subprocess
 
 import pictures
 from fabric import Fabric
-from pictures import GARDEN, LOPSIDED, STRIPE, sixes
+from pictures import FLAWS, GARDEN, LOPSIDED, STRIPE, sixes
 from viewer import Picture
 
 
@@ -90,17 +90,17 @@ def check_gallery(gallery, blocks, pieces, size):
                 assert middles[chosen] == min(middles[::3], key=lambda to: abs(to - middles[at]))
 
 
-def check(path, **options):
+def check(path, flaws=(), **options):
     fabric = Fabric(path.read_text(encoding="utf-8"))
     cloth = complex(options["width"], options["yards"] * 36)
-    arguments = [f"--{option}={value}" for option, value in options.items()]
-    command = [os.environ["PROGRAM"], path, "quilt", "--stack", *arguments]
+    command = [os.environ["PROGRAM"], path, "quilt", "--stack", *pictures.arguments(options, flaws)]
     listing = subprocess.run(command, check=True, stdout=subprocess.PIPE, encoding="utf-8").stdout
     cutting_map, gallery = Picture("quilt/cutting-map.svg"), Picture("quilt/gallery.svg")
     cuts, pieces = pictures.measure_map(cutting_map, cloth)
     blocks = re.findall(r"Block (\d+), strip (\d+), triangle (\d+), (\w+) corner: (.*)", listing)
 
     pictures.check_cuts(cuts, pieces, fabric, options)
+    pictures.check_flaws(cutting_map, cuts, cloth, flaws)
     pictures.check_summary(listing, (gallery, cutting_map), cuts, options)
     check_piles(listing, blocks, cuts, options["height"])
     check_bands(listing, cutting_map, cloth)
@@ -115,6 +115,8 @@ def check(path, **options):
 
 
 assert check(LOPSIDED, yards=2, width=20, height=3.75, seam=0.25, blocks=11) == 11
+
+assert check(STRIPE, FLAWS, yards=2, width=42, height=3, seam=0.25, blocks=40) == 40
 
 # A whole bolt, cut until it runs out.
 assert check(GARDEN, yards=15, width=42, height=6, seam=0.375, blocks=3000) == 154
