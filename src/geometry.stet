@@ -143,3 +143,59 @@ proof fn blend_follows_corners(triangle: Triangle, blend: Blend, from: Point, to
 
   prove side == blend.tip * tip + blend.second * second + blend.third * third
 }
+
+// No speck of cloth that's inside a triangle is in a rectangle that it misses, or even on its edge.
+pub proof fn missed_area_shares_nothing(triangle: Triangle, blend: Blend, area: Bounds) {
+  spec place = blend.place_in(triangle)
+  spec total = blend.total()
+
+  require blend.is_inside(), area.is_in_range()
+
+  claim if triangle.misses(area) { not area.covers(place, total) }
+
+  Triangle { tip, second, third } = triangle
+  blend_is_within_bounds(triangle, blend)
+  if area.covers(place, total) {
+    blend_follows_corners(triangle, blend, tip, second)
+    blend_follows_corners(triangle, blend, second, third)
+    blend_follows_corners(triangle, blend, third, tip)
+    covered_place_follows_corners(area, place, total, tip, second)
+    covered_place_follows_corners(area, place, total, second, third)
+    covered_place_follows_corners(area, place, total, third, tip)
+  }
+}
+
+pub spec fn Bounds.is_in_range(self) -> Bool {
+  0 <= @left <= @right <= 1_000_000_000 and 0 <= @top <= @bottom <= 1_000_000_000
+}
+
+// The place's coordinates have been multiplied by the total.
+pub spec fn Bounds.covers(self, place: (Int, Int), total: Int) -> Bool {
+  total * @left <= place.0 <= total * @right and total * @top <= place.1 <= total * @bottom
+}
+
+proof fn blend_is_within_bounds(triangle: Triangle, blend: Blend) {
+  spec place = blend.place_in(triangle)
+  spec reach = triangle.bounds()
+
+  require blend.is_inside()
+
+  claim blend.total() * reach.left < place.0 < blend.total() * reach.right
+  claim blend.total() * reach.top < place.1 < blend.total() * reach.bottom
+}
+
+proof fn covered_place_follows_corners(
+  area: Bounds,
+  place: (Int, Int),
+  total: Int,
+  from: Point,
+  to: Point,
+) {
+  require total > 0, area.is_in_range(), area.covers(place, total)
+  claim if area.is_outside(from, to) { scaled_turn(from, to, place, total) <= 0 }
+
+  // This corner is the farthest inside the edge.
+  x = if to.y < from.y { area.right } else { area.left }
+  y = if to.x > from.x { area.bottom } else { area.top }
+  prove scaled_turn(from, to, place, total) <= total * turn(from, to, Point { x, y })
+}

@@ -9,13 +9,16 @@ pub const layers = cuts_per_block
 
 const eighth_of_a_yard = length.yard / 8
 
+// A number of strips. Each takes at least one unit of the cloth's length.
+pub type Strips = Int where 0 <= it <= length.longest
+
 // Layers, strips, triangles and piles are counted from 0.
 pub data Place { strip: Size, triangle: Size }
 
 pub type Stack {
   pub readonly cloth: Cloth,
   pub readonly strip_height: Extent,
-  pub readonly strips: Size,
+  pub readonly strips: Strips,
   pub readonly places: List<Place>,  // Where each pile is. One with a flaw in it is left out.
 }
   claim every place in @places { place.strip < @strips }
@@ -39,13 +42,26 @@ pub fn Stack.new(cloth: Cloth, strip_height: Extent, wanted: Count) -> Stack {
 
 spec fn can_supply(cloth: Cloth, strip_height: Extent, wanted: Count) -> Bool {
   any strips in 0..=most_strips(cloth, strip_height) {
-    Grid(cloth, strip_height, strips).count_usable(cloth.flaws) >= wanted
+    gives_enough(cloth, strip_height, strips, wanted)
   }
+}
+
+spec fn gives_enough(cloth: Cloth, strip_height: Extent, strips: Strips, wanted: Count) -> Bool {
+  Grid(cloth, strip_height, strips).usable_above(cloth.flaws, strips) >= wanted
 }
 
 // Another strip can lengthen the layers, and bring a flaw under other piles. So more strips may
 // give fewer piles, and each number has to be tried.
-fn fewest_strips(cloth: Cloth, strip_height: Extent, wanted: Count) -> Size? {
+fn fewest_strips(cloth: Cloth, strip_height: Extent, wanted: Count) -> Strips? {
+  spec most = most_strips(cloth, strip_height)
+  claim if result is some(found) {
+    0 < found <= most and gives_enough(cloth, strip_height, found, wanted)
+  }
+
+  claim every fewer in 0..(result else most + 1) {
+    not gives_enough(cloth, strip_height, fewer, wanted)
+  }
+
   across = piles_across(cloth.width, strip_height)
   for strips in wanted.ceil_div(across)..=most_strips(cloth, strip_height) {
     if Grid(cloth, strip_height, strips).count_usable(cloth.flaws) >= wanted { return strips }
@@ -54,7 +70,10 @@ fn fewest_strips(cloth: Cloth, strip_height: Extent, wanted: Count) -> Size? {
   none
 }
 
-fn most_strips(cloth: Cloth, strip_height: Extent) -> Size {
+fn most_strips(cloth: Cloth, strip_height: Extent) -> Strips {
+  claim fits(cloth, result * strip_height)
+  claim every more in result + 1..=cloth.length { not fits(cloth, more * strip_height) }
+
   var strips = cloth.length / strip_height
   while length_used(cloth, strips * strip_height) > cloth.length { strips -= 1 }
   strips
@@ -68,24 +87,28 @@ fn piles_across(width: Extent, strip_height: Extent) -> Size {
 }
 
 // `depth` is the height of all of a layer's strips together.
-fn whole_repeats(cloth: Cloth, depth: Length) -> Int { depth.round_up(cloth.repeat.height) }
+fn whole_repeats(cloth: Cloth, depth: Size) -> Int { depth.round_up(cloth.repeat.height) }
 
 // Nothing has to line up below the last layer, so it ends with its strips.
 fn length_used(cloth: Cloth, depth: Length) -> Int {
   (layers - 1) * whole_repeats(cloth, depth) + depth
 }
 
-// Where the triangles fall if the cloth is cut into this many strips, whatever its flaws.
-data Grid { strips: Size, across: Size, strip_height: Extent, layer_length: Int }
+spec fn fits(cloth: Cloth, depth: Int) -> Bool {
+  0 <= depth <= cloth.length and length_used(cloth, depth) <= cloth.length
+}
 
-fn Grid.new(cloth: Cloth, strip_height: Extent, strips: Size) -> Grid {
+// Where the triangles fall if the cloth is cut into this many strips, whatever its flaws.
+data Grid { strips: Strips, across: Size, strip_height: Extent, layer_length: Size }
+
+fn Grid.new(cloth: Cloth, strip_height: Extent, strips: Strips) -> Grid {
   across = piles_across(cloth.width, strip_height)
   Grid { strips, across, strip_height, layer_length: whole_repeats(cloth, strips * strip_height) }
 }
 
 fn Place.points_up(self) -> Bool { @triangle % 2 == 0 }
 
-fn Grid.strip_top(self, strip: Size, layer: Size) -> Int {
+fn Grid.strip_top(self, strip: Strips, layer: Size) -> Int {
   layer * @layer_length + strip * @strip_height
 }
 
@@ -103,6 +126,9 @@ fn Grid.cut(self, place: Place, layer: Size) -> Triangle {
 }
 
 fn Grid.is_usable(self, flaws: [Flaw], place: Place) -> Bool {
+  claim result == every layer in 0..layers { flaw.all_spare(flaws, @cut(place, layer)) }
+  claim if flaws.is_empty() { result }
+
   for layer in 0..layers {
     if not flaw.all_spare(flaws, @cut(place, layer)) { return false }
   }
@@ -110,8 +136,12 @@ fn Grid.is_usable(self, flaws: [Flaw], place: Place) -> Bool {
   true
 }
 
+fn Grid.flaws_in(self, flaws: [Flaw], strip: Strips) -> List<Flaw> {
+  flaws.filter(each => @is_in_strip(each, strip))
+}
+
 // Whether the flaw reaches into the strip, in any layer.
-fn Grid.is_in_strip(self, flaw: Flaw, strip: Size) -> Bool {
+fn Grid.is_in_strip(self, flaw: Flaw, strip: Strips) -> Bool {
   for layer in 0..layers {
     top = @strip_top(strip, layer)
     if flaw.down < top + @strip_height and top < flaw.bounds().bottom { return true }
@@ -120,16 +150,40 @@ fn Grid.is_in_strip(self, flaw: Flaw, strip: Size) -> Bool {
   false
 }
 
+// Counts the usable piles in the strips above this one.
+spec fn Grid.usable_above(self, flaws: [Flaw], strip: Strips) -> Int {
+  claim 0 <= result <= strip * @across
+
+  if strip == 0 { return 0 }
+  @usable_above(flaws, strip - 1) + @usable_before(@flaws_in(flaws, strip - 1), strip - 1, @across)
+}
+
+// Counts the usable piles in a strip, to the left of this triangle.
+spec fn Grid.usable_before(self, flaws: [Flaw], strip: Strips, triangle: Size) -> Int {
+  claim 0 <= result <= triangle
+  claim if flaws.is_empty() { result == triangle }
+
+  if triangle == 0 { return 0 }
+  counts = flaws.is_empty() or @is_usable(flaws, Place { strip, triangle: triangle - 1 })
+  @usable_before(flaws, strip, triangle - 1) + if counts { 1 } else { 0 }
+}
+
 fn Grid.count_usable(self, flaws: [Flaw]) -> Size {
+  claim result == @usable_above(flaws, @strips)
+
   var count = 0
   for strip in 0..@strips {
-    nearby = flaws.filter(each => @is_in_strip(each, strip))
+    invariant count == @usable_above(flaws, strip)
+
+    nearby = @flaws_in(flaws, strip)
     if nearby.is_empty() {
       count += @across
       continue
     }
 
     for triangle in 0..@across {
+      invariant count == @usable_above(flaws, strip) + @usable_before(nearby, strip, triangle)
+
       if @is_usable(nearby, Place { strip, triangle }) { count += 1 }
     }
   }
@@ -138,17 +192,45 @@ fn Grid.count_usable(self, flaws: [Flaw]) -> Size {
 }
 
 fn Grid.usable_places(self, flaws: [Flaw], wanted: Count) -> List<Place> {
+  claim result.size == min(wanted, @usable_above(flaws, @strips))
+  claim every place in result { place.strip < @strips }
+
   var places = List<Place>()
   for strip in 0..@strips {
-    nearby = flaws.filter(each => @is_in_strip(each, strip))
+    invariant places.size == @usable_above(flaws, strip) and places.size < wanted
+    invariant every place in places { place.strip < @strips }
+
+    nearby = @flaws_in(flaws, strip)
     for triangle in 0..@across {
+      invariant places.size == @usable_above(flaws, strip) + @usable_before(nearby, strip, triangle)
+      invariant places.size < wanted
+      invariant every place in places { place.strip < @strips }
+
       place = Place { strip, triangle }
       if @is_usable(nearby, place) { places.push(place) }
-      if places.size == wanted { return places }
+      if places.size == wanted {
+        proof later_triangles_only_add(self, nearby, strip, triangle + 1, @across)
+        proof later_strips_only_add(self, flaws, strip + 1, @strips)
+        return places
+      }
     }
   }
 
   places
+}
+
+proof fn later_triangles_only_add(grid: Grid, flaws: [Flaw], strip: Strips, from: Size, to: Size) {
+  require from <= to
+  claim grid.usable_before(flaws, strip, from) <= grid.usable_before(flaws, strip, to)
+
+  if from < to { later_triangles_only_add(grid, flaws, strip, from, to - 1) }
+}
+
+proof fn later_strips_only_add(grid: Grid, flaws: [Flaw], from: Strips, to: Strips) {
+  require from <= to
+  claim grid.usable_above(flaws, from) <= grid.usable_above(flaws, to)
+
+  if from < to { later_strips_only_add(grid, flaws, from, to - 1) }
 }
 
 pub type Need = wider_cloth | yards(Yards) | more_than_longest
@@ -156,6 +238,8 @@ pub type Need = wider_cloth | yards(Yards) | more_than_longest
 // Returns what it would take for cloth of this width and repeat, with these flaws, to supply all of
 // the piles.
 pub fn need(cloth: Cloth, strip_height: Extent, wanted: Count) -> Need {
+  claim (result is :wider_cloth) == (piles_across(cloth.width, strip_height) == 0)
+
   if piles_across(cloth.width, strip_height) == 0 { return :wider_cloth }
 
   longest = Cloth { ..cloth, length: length.longest }
@@ -166,16 +250,47 @@ pub fn need(cloth: Cloth, strip_height: Extent, wanted: Count) -> Need {
 // Whatever whole number of eighths she buys, she gets all her blocks exactly if it's at least what
 // she was told to buy.
 pub proof fn need_is_exact(cloth: Cloth, strip_height: Extent, wanted: Count, bought: Extent) {
-  spec piles = Stack(Cloth { ..cloth, length: bought }, strip_height, wanted).piles()
-
   require 8 * bought % length.yard == 0
 
-  claim match need(cloth, strip_height, wanted) {
-    :yards(told) => told.length > 0
-      and 8 * told.length % length.yard == 0
-      and (piles == wanted) == (bought >= told.length)
-    :more_than_longest => piles < wanted
-    :wider_cloth => piles == 0
+  claim if Stack(Cloth { ..cloth, length: bought }, strip_height, wanted) returns stack {
+    if need(cloth, strip_height, wanted) returns answer {
+      match answer {
+        :yards(told) => told.length > 0
+          and 8 * told.length % length.yard == 0
+          and (stack.piles() == wanted) == (bought >= told.length)
+        :more_than_longest => stack.piles() < wanted
+        :wider_cloth => stack.piles() == 0
+      }
+    }
+  }
+
+  fewest_strips_decide(cloth, strip_height, wanted, bought)
+}
+
+// A piece gives every pile exactly if it holds the fewest strips that would on the longest cloth.
+proof fn fewest_strips_decide(cloth: Cloth, strip_height: Extent, wanted: Count, bought: Extent) {
+  spec piece = Cloth { ..cloth, length: bought }
+  spec bolt = Cloth { ..cloth, length: length.longest }
+
+  claim if fewest_strips(bolt, strip_height, wanted) returns found {
+    can_supply(piece, strip_height, wanted)
+      == (found is some(fewest) and length_used(cloth, fewest * strip_height) <= bought)
+  }
+
+  most = most_strips(piece, strip_height)
+  prove most <= most_strips(bolt, strip_height)
+  prove every strips in 0..=most {
+    gives_enough(piece, strip_height, strips, wanted)
+      == gives_enough(bolt, strip_height, strips, wanted)
+  }
+
+  if fewest_strips(bolt, strip_height, wanted) returns found {
+    if found is some(fewest) {
+      prove can_supply(piece, strip_height, wanted) == (fewest <= most)
+      prove (fewest <= most) == fits(piece, fewest * strip_height)
+    } else {
+      prove not can_supply(piece, strip_height, wanted)
+    }
   }
 }
 
