@@ -209,6 +209,7 @@ fn Grid.usable_places(self, flaws: [Flaw], wanted: Count) -> List<Place> {
       place = Place { strip, triangle }
       if @is_usable(nearby, place) { places.push(place) }
       if places.size == wanted {
+        // Stopping here can't miss anything, since the rest would only add to the count.
         proof later_triangles_only_add(self, nearby, strip, triangle + 1, @across)
         proof later_strips_only_add(self, flaws, strip + 1, @strips)
         return places
@@ -279,18 +280,15 @@ proof fn fewest_strips_decide(cloth: Cloth, strip_height: Extent, wanted: Count,
 
   most = most_strips(piece, strip_height)
   prove most <= most_strips(bolt, strip_height)
+
+  // The piles that a number of strips gives don't depend on how much cloth is left below them.
   prove every strips in 0..=most {
     gives_enough(piece, strip_height, strips, wanted)
       == gives_enough(bolt, strip_height, strips, wanted)
   }
 
   if fewest_strips(bolt, strip_height, wanted) returns found {
-    if found is some(fewest) {
-      prove can_supply(piece, strip_height, wanted) == (fewest <= most)
-      prove (fewest <= most) == fits(piece, fewest * strip_height)
-    } else {
-      prove not can_supply(piece, strip_height, wanted)
-    }
+    if found is some(fewest) { prove (fewest <= most) == fits(piece, fewest * strip_height) }
   }
 }
 
