@@ -21,6 +21,7 @@ a web browser.
 | `--height` | the height of a cut triangle with its allowances, in inches | this or `--size` |
 | `--width` | the cloth's width inside its selvages, in inches | 42 |
 | `--seam` | the seam allowance, in inches | 1/4 |
+| `--flaw` | a rectangle to keep cuts off, as `ACROSS,DOWN,WIDTHxLENGTH`. It can be repeated | none |
 | `--blocks` | the most blocks to cut | 12 |
 | `--stack` | cut strips through six layers. It needs `--height`, and refuses the three below | off |
 | `--samples` | how many positions and angles to try | 3000 |
@@ -82,13 +83,30 @@ of every cut's corners, and the map outlines and numbers them.
 
 The time grows with the square of the number of blocks: about 1 second for 1,500, and 25 for 7,200.
 
+## Flaws
+
+    tmp/kaleidoscope prints/night-garden.print tmp/garden --yards 2 --size 4 --flaw 3,10,2x1-1/2
+
+That flaw's top left corner is 3 inches across and 10 down from the cloth's, and it's 2 inches wide
+and 1-1/2 long. Give one `--flaw` for each stain, snag, crease or missing corner. They may overlap,
+or run off the cloth. A cut may touch a flaw, but takes in none of it, even in its seam allowance.
+
+- **A sampled run** tries the same rosettes, and uses other copies of them.
+- **A stack** leaves out each pile that has a flaw in any layer. The other triangles keep their
+  places and numbers, and the strips are still the fewest that give `--blocks`, or else as many as
+  fit. The yards that you're told are for a longer piece with the same flaws.
+- **The map** hatches each flaw in red and labels it. A pinhole or a crease also gets a ring.
+
+Flaws add little time unless they spoil nearly everything. To find that 250 yards are all flaw, a
+stack takes 2 seconds with 1-inch strips, and over a minute with quarter-inch ones.
+
 ## What's proved, and what's tested
 
 It's proved, of any plan that the command writes:
 
-- It's for the width, length, repeat, size or height, and seam that were read from your options and
-  your print, and has no more blocks than you asked for. It's a stack if you asked for one, and
-  otherwise follows your angle step. Reading them is only tested.
+- It's for the width, length, repeat, flaws, size or height, and seam that were read from your
+  options and your print, and has no more blocks than you asked for. It's a stack if you asked for
+  one, and otherwise follows your angle step. Reading them is only tested.
 - Each block has exactly six cuts, and each is the same triangle slid across the cloth, never
   mirrored.
 - Every cut, where it lies on the cloth, has at least the whole seam allowance outside its sewing
@@ -102,19 +120,24 @@ search broke one. It's proved that in a plan that passes the check:
 
 - A block's six cuts are whole repeats apart, so they match at every point.
 - Every cut lies on the cloth, and no two share even a sliver of it, though they may touch.
-- Both still hold if you put another of a block's corners in the middle. The gallery's other choices
-  are made of the same cuts, unmirrored, and have their whole allowance too.
+- No cut has even a speck of a flaw inside it, or inside its seam allowance.
+- All three still hold if you put another of a block's corners in the middle. The gallery's other
+  choices are made of the same cuts, unmirrored, and have their whole allowance too.
 
 It's also proved that a block that fails the check leaves no cuts behind, and that the yards that are
-worked out for a stack have room for all of `--blocks`, while an eighth less doesn't. The proofs end
-at the plan and that number, whose lengths are whole numbers of 0.0001 inch. They don't say that a
-plan will be found, or that a stack's piles will pass the check.
+worked out for a stack have room for all of `--blocks` among the same flaws, while an eighth less
+doesn't. The proofs end at the plan and that number, whose lengths are whole numbers of 0.0001 inch.
+They don't say that a plan will be found, that a stack's piles will pass the check, or that only
+flawed piles are left out.
 
 The rest is only tested:
 
 - **The search** finds six copies when there are six, against an exhaustive search and on cloth
   that's trimmed to just hold six. It may miss a tight fit if a cut spans 128 repeats or more.
   test/tight_cloth.py checks that it answers in seconds when the cloth is nearly enough.
+- **A flaw** costs only the cuts that it's in, against a search of a fine grid. The tests of the
+  search, the choice, the stack and the pictures all include flawed cloth. The last of them measure
+  each flaw on the map against its rulers.
 - **The choice** of which rosettes to cut and to drop agrees with a plain model, and the scores agree
   with worked examples.
 - **A stack** has the layers, strips and triangles that a plain model cuts, its neighbors share their
