@@ -1,4 +1,3 @@
-import arrays
 import random
 import ./geometry { Point, turn }
 
@@ -41,8 +40,10 @@ test "a flaw spoils a cut that it's inside, around, across or just into" {
 // Whatever a small triangle shares with a rectangle is wide enough to hold a point of this grid.
 const fineness = 60
 
+fn on_grid(point: Point) -> Point { Point { x: point.x * fineness, y: point.y * fineness } }
+
 fn model_overlaps(flaw: Flaw, cut: Triangle) -> Bool {
-  [a, b, c] = arrays.map(cut.corners(), at => Point { x: at.x * fineness, y: at.y * fineness })
+  (a, b, c) = (on_grid(cut.tip), on_grid(cut.second), on_grid(cut.third))
   for x in flaw.across * fineness..=(flaw.across + flaw.width) * fineness {
     for y in flaw.down * fineness..=(flaw.down + flaw.length) * fineness {
       point = Point { x, y }
