@@ -1,9 +1,9 @@
 // Draws the cloth with every cut marked on it, between rulers.
 import markup
-import vectors { vec2 }
+import vectors { Vec2, vec2 }
 import ./flaw { Flaw }
-import ./geometry { Point }
-import ./layout { Block, Cloth }
+import ./geometry { Point, Triangle }
+import ./layout { Block, Cloth, Layout }
 import ./length { inch, to_inches }
 import ./plan { Plan }
 import ./print { Print }
@@ -42,7 +42,7 @@ pub fn draw(print: Print, plan: Plan) -> Text {
     drawn_width += Band.layer.overhang
   }
 
-  if not cloth.flaws.is_empty() { body.append(marked_flaws(cloth)) }
+  if not cloth.flaws.is_empty() { body.append(marked_flaws(plan.layout)) }
 
   key =
     "Cut on the solid lines and sew on the dashed ones. Each dot goes to the middle of its block."
@@ -58,8 +58,12 @@ pub fn draw(print: Print, plan: Plan) -> Text {
 
 fn pixels(distance: Int) -> F64 { to_inches(distance) * pixels_per_inch }
 
-fn on_page(point: Point) -> vectors.Vec2<F64> {
+fn on_page(point: Point) -> Vec2<F64> {
   vec2(cloth_left + pixels(point.x), cloth_top + pixels(point.y))
+}
+
+fn middle_on_page(triangle: Triangle) -> Vec2<F64> {
+  (on_page(triangle.tip) + on_page(triangle.second) + on_page(triangle.third)) / 3.0
 }
 
 // Places a drawing that's measured in inches from the cloth's corner.
@@ -142,7 +146,7 @@ fn marked_cut(block_index: Size, block: Block, cut_index: Size) -> Html {
       r="{min(0.14, side / 12.0)}" fill="white"/></g>
     """)
 
-  middle = (on_page(piece.tip) + on_page(piece.second) + on_page(piece.third)) / 3.0
+  middle = middle_on_page(piece)
   "{marks}{svg.badge(block_index, middle.x, middle.y, min(10.0, 5.0 * side))}\n"
 }
 
@@ -159,7 +163,9 @@ fn patch_of(flaw: Flaw, cloth: Cloth) -> Patch? {
 }
 
 // The largest go first and the rings last, so that nothing hides a pinhole.
-fn marked_flaws(cloth: Cloth) -> List<Html> {
+fn marked_flaws(layout: Layout) -> List<Html> {
+  cloth = layout.cloth
+  badges = layout.cuts().map(middle_on_page)
   var patches = cloth.flaws.filter_map(each => patch_of(each, cloth))
   patches.sort_by(patch => (-patch.width * patch.height, "{patch.flaw}"))
   hatching: Html = """
@@ -171,7 +177,7 @@ fn marked_flaws(cloth: Cloth) -> List<Html> {
     """
   var marks: List<Html> = [hatching]
   for patch in patches { marks.push(patch.area()) }
-  for patch in patches { marks.push(patch.label()) }
+  for patch in patches { marks.push(patch.label(badges)) }
   marks + patches.filter_map(patch => patch.ring())
 }
 
@@ -204,16 +210,26 @@ fn Patch.ring(self) -> Html? {
   ring
 }
 
-// The word goes on a flaw that has room for it, and otherwise beside its longer edge.
-fn Patch.label(self) -> Html {
-  var x = @x + @width / 2.0, y = @y + @height / 2.0
-  if @width < 40.0 or @height < 20.0 {
-    gap = @ring_gap() else 0.0
-    if @height > @width { x = @x + @width + gap + 20.0 } else { y = @y + @height + gap + 10.0 }
-  }
+// The word goes on a flaw that has room for it, or else beside it, clear of the block numbers.
+fn Patch.label_place(self, badges: [Vec2<F64>]) -> Vec2<F64> {
+  middle = vec2(@x + @width / 2.0, @y + @height / 2.0)
+  if @width >= 40.0 and @height >= 20.0 { return middle }
 
+  gap = @ring_gap() else 0.0
+  (across, down) = (vec2(@width / 2.0 + gap + 20.0, 0.0), vec2(0.0, @height / 2.0 + gap + 10.0))
+  (first, second) = if @height > @width { (across, down) } else { (down, across) }
+  places = [middle + first, middle - first, middle + second, middle - second]
+  places.first_where(place => badges.all(badge => is_clear_of(place, badge))) else places[0]
+}
+
+fn is_clear_of(label: Vec2<F64>, badge: Vec2<F64>) -> Bool {
+  (label.x - badge.x).abs() >= 26.0 or (label.y - badge.y).abs() >= 16.0
+}
+
+fn Patch.label(self, badges: [Vec2<F64>]) -> Html {
+  place = @label_place(badges)
   """
-    <g transform="translate({x} {y})" font-family="sans-serif" font-size="12"
+    <g transform="translate({place.x} {place.y})" font-family="sans-serif" font-size="12"
       font-weight="bold" text-anchor="middle"><title>Flaw {@flaw}</title>
     <text dy="0.35em" stroke="white" stroke-width="5" stroke-linejoin="round">Flaw</text>
     <text dy="0.35em" fill="{flaw_color}">Flaw</text></g>

@@ -284,7 +284,8 @@ def check_flaws(cutting_map, cuts, cloth, flaws):
         middle = (first + last) / 2
         assert cutting_map.top_mark(middle).attributes["fill"] == "url(#flaw)"
         assert any(
-            first.real < label.real < last.real + 30 and first.imag < label.imag < last.imag + 20
+            first.real - 30 < label.real < last.real + 30
+            and first.imag - 20 < label.imag < last.imag + 20
             and cutting_map.shows(label) for label in labels
         ), middle
 
@@ -292,6 +293,10 @@ def check_flaws(cutting_map, cuts, cloth, flaws):
         around = [end - start for start, _, end, _ in rings if abs(start + end - 2 * middle) < 1e-6]
         assert any(min(size.real, size.imag) >= 7 for size in [last - first, *around]), middle
     assert not on_cloth, on_cloth
+
+    for label, (_, number) in itertools.product(labels, badges(cutting_map)):
+        offset = label - number.place()
+        assert abs(offset.real) > 20 or abs(offset.imag) > 12, number.text
 
 
 def arguments(options, flaws):
@@ -343,6 +348,10 @@ if __name__ == "__main__":
 
     # Flawed cloth, cut until it runs out.
     assert 12 < check(GARDEN, FLAWS, yards=2, width=42, size=3, seam=0.25, blocks=100) < 100
+
+    # A block's number is just below this pinhole, where its label would otherwise go.
+    pinhole = [(20, 5, 0.0001, 0.0001)]
+    assert check(STRIPE, pinhole, yards=0.5, width=24, size=2, seam=0.25, blocks=4) == 4
 
     # Cuts that are larger than the repeat, until the cloth runs out.
     assert 1 < check(STRIPE, yards=3, width=44, size=7.5, seam=0.375, blocks=100) < 100
