@@ -102,36 +102,40 @@ stack takes 2 seconds with 1-inch strips, and over a minute with quarter-inch on
 
 ## What's proved, and what's tested
 
+The proofs are about the plan, which says where each cut lies. Reading your options and your print,
+and turning the plan into the list and the pictures, are only tested. Measurements are rounded to
+0.0001 inch first, so on a repeat such as 1/3, cuts that are far apart can be slightly out of step.
+
 It's proved, of any plan that the command writes:
 
-- It's for the width, length, repeat, flaws, size or height, and seam that were read from your
-  options and your print, and has no more blocks than you asked for. It's a stack if you asked for
-  one, and otherwise follows your angle step. Reading them is only tested.
+- It uses your width, length, repeat, flaws, size or height, and seam. It has no more blocks than
+  you asked for, and it's a stack if you asked for one.
 - Each block has exactly six cuts, and each is the same triangle slid across the cloth, never
   mirrored.
-- Every cut, where it lies on the cloth, has at least the whole seam allowance outside its sewing
-  line on all three sides, at any size and angle. That the sewing line's sides measure `--size`, that
-  a sampled cut measures `--height`, and that the allowance isn't too wide, are only tested.
+- Every cut has at least the whole seam allowance outside its sewing line, on all three sides.
+- A sampled block's angle is a multiple of `--angle-step`. That its cuts are really turned by that
+  angle, and so that 30 keeps an edge on the grain, is only tested.
 - A stacked block has one cut in each layer, at the same place in each. That cut is exactly
   `--height` tall, and lies wholly inside one strip.
 
-These rules are checked on every run, as each block is added, and the program would stop if the
-search broke one. It's proved that in a plan that passes the check:
+Three more rules are checked on every run, and the program stops without saving if a block breaks
+one. It's proved that in a plan that passes the check:
 
 - A block's six cuts are whole repeats apart, so they match at every point.
-- Every cut lies on the cloth, and no two share even a sliver of it, though they may touch.
-- No cut has even a speck of a flaw inside it, or inside its seam allowance.
-- All three still hold if you put another of a block's corners in the middle. The gallery's other
-  choices are made of the same cuts, unmirrored, and have their whole allowance too.
+- Every cut lies on the cloth, and no two overlap, though they may touch.
+- No cut has any part of a flaw in it, even in its seam allowance.
 
-It's also proved that a block that fails the check leaves no cuts behind, and that the yards that are
-worked out for a stack have room for all of `--blocks` among the same flaws, while an eighth less
-doesn't. The proofs end at the plan and that number, whose lengths are whole numbers of 0.0001 inch.
-They don't say that a plan will be found, that a stack's piles will pass the check, or that only
-flawed piles are left out.
+It's also proved that if you put another of a block's corners in the middle, those three rules still
+hold, and its cuts are still unmirrored and have their whole allowance.
+
+The yards that a stack tells you to buy are enough, and an eighth less isn't. That's proved by the
+program's own count of the piles that a length gives. That it counts them correctly, fitting the
+triangles across your width and leaving out just the flawed piles, is only tested.
 
 The rest is only tested:
 
+- **The triangles** are equilateral, their sewing lines measure `--size`, a sampled cut measures
+  `--height`, and the allowance isn't too wide.
 - **The search** finds six copies when there are six, against an exhaustive search and on cloth
   that's trimmed to just hold six. It may miss a tight fit if a cut spans 128 repeats or more.
   test/tight_cloth.py checks that it answers in seconds when the cloth is nearly enough.
@@ -141,8 +145,9 @@ The rest is only tested:
 - **The choice** of which rosettes to cut and to drop agrees with a plain model, and the scores agree
   with worked examples.
 - **A stack** has the layers, strips and triangles that a plain model cuts, its neighbors share their
-  knife lines, and each pile gets its best corner. test/stacks.py follows the list with a 60° ruler,
-  and compares that with the map's cuts, layers and strips, and the gallery's three choices.
+  knife lines, and each pile passes the check and gets its best corner. test/stacks.py follows the
+  list with a 60° ruler, and compares that with the map's cuts, layers and strips, and the gallery's
+  three choices.
 - **The pictures and the list** show the planned cuts. test/pictures.py runs the built program, reads
   each cut off the map's own rulers, and measures the rules again. It checks that no block in the
   gallery is mirrored, and that numbers, colors and scores match everywhere. In each run's first 12
