@@ -60,3 +60,58 @@ In a scratch copy, every claim was still proved with both of these slips in it:
   are proved to agree with the program's own count, and that count is only tested.
 - Every sampled cut is turned 7° more than its listed angle. So only the angle's number is proved to
   follow `--angle-step`.
+
+## 2027-01-08, at a8b7f51
+
+The review above looked mostly at flaws, so this one looked at prints, scores and saving. One bug, in
+the scores. I saw no panic. The program hasn't changed, so the two bugs above are still open.
+
+### What I tried
+- About 45 odd prints: line endings, spellings of colors and numbers, shapes with no area, and the
+  smallest and largest repeats.
+- 90 galleries of random prints in Chromium, with steep drops and cuts up to 240 yards down. Their
+  pixels agreed with test/fabric.py at the listed cuts, but for 3 stray ones. A few of those prints
+  were too fine to compare.
+- The scores and choices on stripes, gingham, pin dots, a sparse print and a tone-on-tone one.
+- 160 timed runs without flaws, on widths of 9 to 108 inches. The slowest took 6 seconds. With four
+  runs at once, a print of 1,000 flowers took 16, and `--samples 1000000` took up to 86.
+- A folder that's a file, a link or oddly named, pictures that are links, and a save that fails.
+
+### Bugs
+1. **A boldly striped block can score as plain cloth, which changes the blocks that are chosen.**
+   It happens at `--height 3-3/4`, which is README.md's own example. With this as stripe.print:
+
+       repeat 4x1/4
+       line black width 1/10 through 0,0 4,0
+
+   `kaleidoscope stripe.print out --yards 2 --height 3-3/4 --stack` lists 11 of its 12 blocks with
+   "contrast 0, variety 0", though the gallery draws them as black and white hexagons, one inside
+   another. README.md says that those scores measure how far apart a block's colors look, and how
+   evenly they're mixed. These blocks are two-fifths black, so they should score about 54 and 49, as
+   they do at `--height 3-5/8` and `3-7/8`. Block 1 should then get its top corner, as it does at
+   those heights, but it gets its left, which scores 51 and 49. `--height 6-3/4` gives zeros too.
+
+   A sampled run loses blocks this way. Take this print, with `--yards 2 --angle-step 180`:
+
+       repeat 4x4
+       line red width 1/10 through 0,0 4,0
+       line navy width 1/10 through 0,1 4,1
+       line green width 1/10 through 0,2-1/2 4,2-1/2
+
+   `--height 3-5/8` and `3-7/8` each give 12 blocks, and so should `3-3/4`. It gives one, and says
+   "only 1 of 12 blocks fit and look different". With `--angle-step 30`, the other two heights give
+   five or six blocks whose stripes make rings, and `3-3/4` gives none.
+
+### For the owner to decide
+README.md or NOTES.md allows each of these, so I haven't counted them as bugs.
+
+- **Should a save that fails keep the last plan's map?** Save a plan, and run again into its folder
+  with no room to write (I used `trap '' XFSZ; ulimit -f 4`). It exits 3 and saves nothing, but the
+  old cutting-map.svg is gone, and the message names only gallery.svg. If she's halfway through
+  cutting, she needs her old options and seed to get it back.
+- **Should a blank block be cut from printed cloth?** With `repeat 24x24`, `ground ivory` and
+  `flower red at 5,5 radius 2 petals 6`, `--yards 4 --size 4` ends with a block of "contrast 0,
+  variety 0", and counts it among those that fit. Five of the first six seeds did that.
+- **Is it acceptable that more cloth can give fewer blocks?** With prints/night-garden.print and
+  `--size 4`, `--yards 1-1/8` gives 11 blocks. `--yards 1-1/4` says that "only 10 of 12 blocks fit
+  and look different", though those 11 still would.
