@@ -445,3 +445,30 @@ test "the order of the flaws changes nothing, and only a flawed map mentions one
     expect pictures_from(command).map is some(map) and not map.lower_ascii().contains("flaw")
   })
 }
+
+test "asking a flawed stack for too many blocks loses none, and adds no strip" with scenarios {
+  (print, flaw) = each(("repeat 8x6", "0,60,42x12"), ("repeat 12x12 drop 6", "0,7,42x1"))
+  options = "--yards 2 --height 3-3/4 --flaw {flaw}"
+  with_prints(() => {
+    short = run_stack(print, "{options} --blocks 24")
+    expect short.exit_code == 0 and short.stderr.contains("only 18 of 24 blocks fit")
+    expect short.stdout.lines()[3] == "Strips end at 3.75 in."
+    expect short.stdout == run_stack(print, "{options} --blocks 18").stdout
+  })
+}
+
+test "a short stack cuts a spoiled strip only to reach a sound one" with scenarios {
+  options = "--yards 2 --width 8 --height 3-3/4 --blocks 8 --flaw 0,1,8x1 --flaw 0,69,8x1"
+  with_prints(() => {
+    expect run_stack("repeat 12x12", options).stdout == """
+      2 blocks (12 cuts) from 8 in by 72 in of cloth.
+      Cut triangles 3.75 in tall. With 0.25 in seams, their sides finish at 3.46 in.
+      Layers end at 12, 24, 36, 48, 60, 67.5 in. Stack them right side up, tops together.
+      Strips end at 3.75, 7.5 in.
+
+      Block 1, strip 2, triangle 1, top corner: contrast 0, variety 0, novelty 100
+      Block 2, strip 2, triangle 2, bottom corner: contrast 0, variety 0, novelty 0
+
+      """
+  })
+}
