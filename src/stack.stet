@@ -31,6 +31,13 @@ pub fn Stack.new(cloth: Cloth, strip_height: Extent, wanted: Count) -> Stack {
   claim result.cloth == cloth and result.strip_height == strip_height and result.piles() <= wanted
   claim (result.piles() == wanted) == can_supply(cloth, strip_height, wanted)
 
+  // No number of strips that fits would give more, and no fewer would give as many.
+  claim every strips in 0..=most_strips(cloth, strip_height) {
+    min(piles_in(cloth, strip_height, strips), wanted) <= result.piles()
+  }
+
+  claim every fewer in 0..result.strips { piles_in(cloth, strip_height, fewer) < result.piles() }
+
   if piles_across(cloth.width, strip_height) == 0 {
     return Stack { cloth, strip_height, strips: 0, places: [] }
   }
@@ -40,6 +47,14 @@ pub fn Stack.new(cloth: Cloth, strip_height: Extent, wanted: Count) -> Stack {
   Stack { cloth, strip_height, strips, places }
 }
 
+pub proof fn asking_for_more_loses_nothing(cloth: Cloth, height: Extent, few: Count, many: Count) {
+  require few <= many
+
+  claim if Stack(cloth, height, few) returns small {
+    if Stack(cloth, height, many) returns large { large.piles() >= small.piles() }
+  }
+}
+
 spec fn can_supply(cloth: Cloth, strip_height: Extent, wanted: Count) -> Bool {
   any strips in 0..=most_strips(cloth, strip_height) {
     gives_enough(cloth, strip_height, strips, wanted)
@@ -47,7 +62,11 @@ spec fn can_supply(cloth: Cloth, strip_height: Extent, wanted: Count) -> Bool {
 }
 
 spec fn gives_enough(cloth: Cloth, strip_height: Extent, strips: Strips, wanted: Count) -> Bool {
-  Grid(cloth, strip_height, strips).usable_above(cloth.flaws, strips) >= wanted
+  piles_in(cloth, strip_height, strips) >= wanted
+}
+
+spec fn piles_in(cloth: Cloth, strip_height: Extent, strips: Strips) -> Int {
+  Grid(cloth, strip_height, strips).usable_above(cloth.flaws, strips)
 }
 
 // Another strip can lengthen the layers, and bring a flaw under other piles. So more strips may

@@ -135,17 +135,14 @@ fn model_places(order: Order, strips: Int) -> List<Place> {
   places
 }
 
-// Starts again with one more strip, until there are enough piles or no more strips fit.
+// Cuts every number of strips that fits, and takes the first that gives the most piles.
 fn model_strips(order: Order) -> Int {
-  if F64(order.height) / F64(0.75).sqrt() > F64(order.cloth.width) { return 0 }
-
-  var strips = 0
-  while model_places(order, strips).size < order.wanted
-      and model_layer_ends(order, strips + 1)[5] <= order.cloth.length {
-    strips += 1
+  var piles = List<Int>()
+  while model_layer_ends(order, piles.size)[5] <= order.cloth.length {
+    piles.push(model_places(order, piles.size).size)
   }
 
-  strips
+  piles.find_where(count => count == piles.max()) else panic("no strips at all always fit")
 }
 
 test "a stack has the layers, strips and piles that the model cuts" (seed: u32) {
