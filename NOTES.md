@@ -1,10 +1,6 @@
 # Notes
 
 ## Open questions
-- **If a flawed stack falls short, should it cut fewer strips when that gives more blocks?** More
-  strips can lengthen the layers, and so bring a flaw under more piles. It still cuts as many strips
-  as fit, since nothing is shifted to dodge a flaw. So a smaller `--blocks` can give more blocks,
-  even after "no block fits", and the last strips may give none.
 - **Are the yards to buy for this cloth, or for a new piece?** They're for a longer piece with the
   same flaws, including any past today's end, so the same command with those yards gives every block.
   A new piece with no flaws may need less.
@@ -24,6 +20,7 @@
 10. The yards that a stack says to buy are enough, and an eighth less isn't.
 11. No cut that's to be sewn has any part of a flaw in it, even in its seam allowance.
 12. Without `--flaw`, nothing about flaws shows in the list, the messages or the pictures.
+13. Asking a stack for more blocks never gives fewer, and fewer strips would never give as many.
 
 ## Other rules
 - Triangles are equilateral, so a block is a hexagon.

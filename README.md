@@ -73,8 +73,9 @@ of every cut's corners, and the map outlines and numbers them.
 
 - **Layers** are the cloth's full width. Each of the first five has the fewest whole repeats that
   hold the strips, and the sixth ends with its last strip.
-- **Strips** are `--height` tall. There are the fewest that give `--blocks`, or else as many as fit,
-  and then you're told the yards that would give them all, rounded up to an eighth.
+- **Strips** are `--height` tall. There are the fewest that give `--blocks`. If the cloth falls
+  short, there are the fewest that give the most blocks, and you're told the yards that would give
+  them all, rounded up to an eighth.
 - **Triangles** start at a strip's left edge, pointing up, and then alternate. Each pile of six is a
   block, even if it looks like another.
 - **The corner** that goes to the middle is the one with the highest product of the three scores. A
@@ -93,8 +94,9 @@ or run off the cloth. A cut may touch a flaw, but takes in none of it, even in i
 
 - **A sampled run** tries the same rosettes, and uses other copies of them.
 - **A stack** leaves out each pile that has a flaw in any layer. The other triangles keep their
-  places and numbers, and the strips are still the fewest that give `--blocks`, or else as many as
-  fit. The yards that you're told are for a longer piece with the same flaws.
+  places and numbers, and nothing is shifted to dodge a flaw. Another strip can lengthen the layers
+  and bring a flaw under more piles, so a stack that falls short may leave some cloth uncut.
+  The yards that you're told are for a longer piece with the same flaws.
 - **The map** hatches each flaw in red and labels it. A pinhole or a crease also gets a ring.
 
 Flaws add little time unless they spoil nearly everything. To find that 250 yards are all flaw, a

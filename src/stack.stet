@@ -26,7 +26,7 @@ pub type Stack {
   claim @strips * @strip_height <= @cloth.length
     and length_used(@cloth, @strips * @strip_height) <= @cloth.length
 
-// Takes the fewest strips that give the piles that are wanted, or else the most that fit.
+// Takes the fewest strips that give the piles that are wanted, or else that give the most piles.
 pub fn Stack.new(cloth: Cloth, strip_height: Extent, wanted: Count) -> Stack {
   claim result.cloth == cloth and result.strip_height == strip_height and result.piles() <= wanted
   claim (result.piles() == wanted) == can_supply(cloth, strip_height, wanted)
@@ -42,7 +42,7 @@ pub fn Stack.new(cloth: Cloth, strip_height: Extent, wanted: Count) -> Stack {
     return Stack { cloth, strip_height, strips: 0, places: [] }
   }
 
-  strips = fewest_strips(cloth, strip_height, wanted) else most_strips(cloth, strip_height)
+  strips = best_strips(cloth, strip_height, wanted)
   places = Grid(cloth, strip_height, strips).usable_places(cloth.flaws, wanted)
   Stack { cloth, strip_height, strips, places }
 }
@@ -71,6 +71,33 @@ spec fn piles_in(cloth: Cloth, strip_height: Extent, strips: Strips) -> Int {
 
 // Another strip can lengthen the layers, and bring a flaw under other piles. So more strips may
 // give fewer piles, and each number has to be tried.
+fn best_strips(cloth: Cloth, strip_height: Extent, wanted: Count) -> Strips {
+  spec given = min(piles_in(cloth, strip_height, result), wanted)
+  claim result <= most_strips(cloth, strip_height)
+  claim every fewer in 0..result { piles_in(cloth, strip_height, fewer) < given }
+  claim every other in 0..=most_strips(cloth, strip_height) {
+    min(piles_in(cloth, strip_height, other), wanted) <= given
+  }
+
+  var best: Strips = 0, most_piles = 0
+  for strips in 1..most_strips(cloth, strip_height) + 1 {
+    invariant best < strips and most_piles == piles_in(cloth, strip_height, best)
+    invariant most_piles < wanted
+    invariant every fewer in 0..best { piles_in(cloth, strip_height, fewer) < most_piles }
+    invariant every tried in 0..strips { piles_in(cloth, strip_height, tried) <= most_piles }
+
+    piles = Grid(cloth, strip_height, strips).count_usable(cloth.flaws)
+    if piles >= wanted { return strips }
+    if piles > most_piles {
+      best = strips
+      most_piles = piles
+    }
+  }
+
+  best
+}
+
+// Returns none if no number of strips that fits gives all of the piles.
 fn fewest_strips(cloth: Cloth, strip_height: Extent, wanted: Count) -> Strips? {
   spec most = most_strips(cloth, strip_height)
   claim if result is some(found) {

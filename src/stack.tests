@@ -56,7 +56,7 @@ test "the fewest strips are found, though more would give fewer piles" {
   expect need(cloth, 4 * inch, 4) == :yards(Yards { length: 11 * yard / 8 })
 
   short = Stack(cloth, 4 * inch, 5)
-  expect short.strips == 6 and short.piles() == 0
+  expect short.strips == 2 and short.piles() == 4
   expect need(cloth, 4 * inch, 5) == :more_than_longest
 }
 
