@@ -99,8 +99,8 @@ or run off the cloth. A cut may touch a flaw, but takes in none of it, even in i
   The yards that you're told are for a longer piece with the same flaws.
 - **The map** hatches each flaw in red and labels it. A pinhole or a crease also gets a ring.
 
-Flaws add little time unless they spoil nearly everything. To find that 250 yards are all flaw, a
-stack takes 2 seconds with 1-inch strips, and over a minute with quarter-inch ones.
+Flaws add little time. Even to find that 250 yards are all flaw, a stack of quarter-inch strips takes
+under 2 seconds.
 
 ## What's proved, and what's tested
 

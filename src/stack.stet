@@ -1,4 +1,6 @@
 // Where six matching layers, their strips and their piles of triangles lie on the cloth.
+part proofs/spoiling
+
 import ./flaw { Flaw }
 import ./geometry { Point, Triangle }
 import ./layout { Block, Cloth, Count, cuts_per_block }
@@ -125,11 +127,14 @@ fn most_strips(cloth: Cloth, strip_height: Extent) -> Strips {
   strips
 }
 
-// The first triangle takes two half sides, and each of the others one more. A half side is the
-// height over √3.
+// The first triangle takes two half sides, and each of the others one more.
 fn piles_across(width: Extent, strip_height: Extent) -> Size {
-  half_sides = (3 * width * width).isqrt() / strip_height
-  max(half_sides - 1, 0)
+  max(half_sides_in(width, strip_height) - 1, 0)
+}
+
+// A half side is the height over √3.
+fn half_sides_in(width: Size, strip_height: Extent) -> Size {
+  (3 * width * width).isqrt() / strip_height
 }
 
 // `depth` is the height of all of a layer's strips together.
@@ -174,9 +179,21 @@ fn Grid.cut(self, place: Place, layer: Size) -> Triangle {
 fn Grid.is_usable(self, flaws: [Flaw], place: Place) -> Bool {
   claim result == every layer in 0..layers { flaw.all_spare(flaws, @cut(place, layer)) }
   claim if flaws.is_empty() { result }
+  claim every each in flaws {
+    if @is_in_strip(each, place.strip) and @is_in_line(each, place) { not result }
+  }
 
   for layer in 0..layers {
-    if not flaw.all_spare(flaws, @cut(place, layer)) { return false }
+    cut = @cut(place, layer)
+    prove every each in flaws {
+      if @is_in_layer(each, place.strip, layer) and @is_in_line(each, place) {
+        not each.spares(cut)
+      }
+    } by {
+      level_cut_is_not_spared(each, cut)
+    }
+
+    if not flaw.all_spare(flaws, cut) { return false }
   }
 
   true
@@ -189,11 +206,15 @@ fn Grid.flaws_in(self, flaws: [Flaw], strip: Strips) -> List<Flaw> {
 // Whether the flaw reaches into the strip, in any layer.
 fn Grid.is_in_strip(self, flaw: Flaw, strip: Strips) -> Bool {
   for layer in 0..layers {
-    top = @strip_top(strip, layer)
-    if flaw.down < top + @strip_height and top < flaw.bounds().bottom { return true }
+    if @is_in_layer(flaw, strip, layer) { return true }
   }
 
   false
+}
+
+fn Grid.is_in_layer(self, flaw: Flaw, strip: Strips, layer: Size) -> Bool {
+  top = @strip_top(strip, layer)
+  flaw.down < top + @strip_height and top < flaw.bounds().bottom
 }
 
 // Counts the usable piles in the strips above this one.
@@ -227,14 +248,45 @@ fn Grid.count_usable(self, flaws: [Flaw]) -> Size {
       continue
     }
 
-    for triangle in 0..@across {
+    var triangle: Size = 0
+    while triangle < @across {
+      invariant triangle <= @across
       invariant count == @usable_above(flaws, strip) + @usable_before(nearby, strip, triangle)
 
-      if @is_usable(nearby, Place { strip, triangle }) { count += 1 }
+      place = Place { strip, triangle }
+      if @is_usable(nearby, place) {
+        count += 1
+        triangle += 1
+      } else {
+        triangle = @past_spoiled(nearby, place)
+      }
     }
   }
 
   count
+}
+
+// Returns the next triangle that's worth trying, so that a wide flaw takes no longer than a speck.
+// A cut is as tall as its strip at its tip, so a flaw spoils each one whose tip it's in line with.
+fn Grid.past_spoiled(self, nearby: [Flaw], spoiled: Place) -> Size {
+  spec strip = spoiled.strip
+
+  proved require spoiled.triangle < @across, strip < @strips
+  proved require every flaw in nearby { @is_in_strip(flaw, strip) }
+
+  claim spoiled.triangle < result <= @across
+  claim @usable_before(nearby, strip, result) == @usable_before(nearby, strip, spoiled.triangle + 1)
+
+  next = spoiled.triangle + 1
+  for flaw in nearby {
+    end = min(half_sides_in(flaw.bounds().right, @strip_height), @across)
+    if half_sides_in(flaw.across, @strip_height) <= next < end {
+      proof tips_in_line_add_nothing(self, nearby, flaw, spoiled.strip, next, end)
+      return end
+    }
+  }
+
+  next
 }
 
 fn Grid.usable_places(self, flaws: [Flaw], wanted: Count) -> List<Place> {

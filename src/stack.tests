@@ -152,6 +152,11 @@ test "a stack has the layers, strips and piles that the model cuts" (seed: u32) 
   expect List.filled_by(6, layer => stack.layer_end(layer)) == model_layer_ends(order, stack.strips)
 }
 
+test "every number of strips is soon tried, on the largest cloth that's nearly all flaw" {
+  cloth = Cloth { ..narrow_cloth(250, "0,48,9000x9000"), width: longest }
+  expect Stack(cloth, 4 * inch, Int.max_value()).strips == 2
+}
+
 test "a flawed stack's piles pass the layout's check with any corners" (seed: u32) {
   order = draw_order(seed, flaw_count: 5)
   stack = Stack(order.cloth, order.height, order.wanted)
