@@ -472,3 +472,52 @@ test "a short stack cuts a spoiled strip only to reach a sound one" with scenari
       """
   })
 }
+
+test "the yards for cloth without flaws are given too, if they're fewer" with scenarios {
+  (repeat, options, message) = each(
+    (
+      "8x6",
+      "--yards 2 --blocks 24 --flaw 0,60,42x12",
+      "only 18 of 24 blocks fit: it takes 3.875 yards to cut 24 with these flaws, or 1.875 yards",
+    ),
+    (
+      "12x12 drop 6",
+      "--yards 2 --width 8 --blocks 3 --flaw 0,7,8x1",
+      "only 2 of 3 blocks fit: it takes 3.75 yards to cut 3 with these flaws, or 1.875 yards",
+    ),
+    (
+      "12x12",
+      "--yards 2 --width 8 --blocks 8 --flaw 0,1,8x1 --flaw 0,69,8x1",
+      "only 2 of 8 blocks fit: it takes 3.875 yards to cut 8 with these flaws, or 3.75 yards",
+    ),
+    (
+      "8x6",
+      "--yards 4 --width 8 --blocks 3 --flaw 0,34,8x9000",
+      "only 2 of 3 blocks fit: it takes over 250 yards to cut 3 with these flaws, or 1.875 yards",
+    ),
+    (
+      "8x6",
+      "--yards 1 --width 8 --blocks 2 --flaw 0,1,8x1",
+      "no block fits: it takes 1.875 yards to cut 2 with these flaws, or 1 yard",
+    ),
+  )
+
+  with_prints(() => {
+    expect run_stack("repeat {repeat}", "--height 3-3/4 {options}").stderr
+      == "kaleidoscope: {message} without\n"
+  })
+}
+
+test "there's one figure if flaws cost no yards, and one yard is singular" with scenarios {
+  (options, message) = each(
+    (
+      "--yards 1 --width 8 --blocks 3 --flaw 2,2,1/8x1/8",
+      "only 1 of 3 blocks fit: it takes 1.875 yards to cut 3",
+    ),
+    ("--yards 1/2", "no block fits: it takes 1 yard to cut 12"),
+  )
+
+  with_prints(() => {
+    expect run_stack("repeat 8x6", "--height 3-3/4 {options}").stderr == "kaleidoscope: {message}\n"
+  })
+}
