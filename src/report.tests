@@ -1,5 +1,9 @@
+import colors
+import random
+import ./flaw { Flaw }
 import ./layout { Block, Cloth, Layout }
-import ./length { inch }
+import ./length { Extent, inch, longest, yard }
+import ./print { Print }
 import ./repeat { Repeat }
 import ./wedge { Template }
 
@@ -20,4 +24,37 @@ test "each block is listed with its own angle and scores, and dropped rosettes a
     "Block 2, turned 90°: contrast 90, variety 5, novelty 56",
     "Dropped 7 rosettes for lack of cloth.",
   ]
+}
+
+// Buys an eighth more each time, until a stack gives every block.
+fn least_to_buy(cloth: Cloth, height: Extent, wanted: Count) -> Text {
+  for eighths in 1..=8 * longest / yard {
+    if Stack(Cloth { ..cloth, length: eighths * yard / 8 }, height, wanted).piles() == wanted {
+      return if eighths == 8 { "1 yard" } else { "{F64(eighths) / 8.0} yards" }
+    }
+  }
+
+  "over 250 yards"
+}
+
+test "she's told the least to buy, of cloth with her flaws and of cloth without" (seed: u32) {
+  var rng = random.new(seed)
+  flaws = List.filled_by(rng.below(4), _ => Flaw {
+    across: rng.below(8 * inch),
+    down: rng.below(2 * yard),
+    width: rng.between(1, 20 * inch),
+    length: rng.between(1, 12 * inch),
+  })
+
+  repeat = Repeat { width: inch, height: rng.between(1, 13) * inch }
+  cloth = Cloth { width: rng.between(8, 20) * inch, length: rng.between(1, yard), repeat, flaws }
+  (height, wanted) = (rng.between(16, 40) * inch / 8, rng.between(1, 12))
+  stacked = Stack(cloth, height, wanted)
+  if stacked.piles() == wanted { return }
+
+  flawed = least_to_buy(cloth, height, wanted)
+  sound = least_to_buy(Cloth { ..cloth, flaws: [] }, height, wanted)
+  ending = if sound == flawed { "" } else { " with these flaws, or {sound} without" }
+  short = plan.cut_stack(Print(repeat, colors.rgb(0, 0, 0), []), stacked, inch / 4)
+  expect shortfall(short, wanted).cut(':').1 == " it takes {flawed} to cut {wanted}{ending}"
 }
