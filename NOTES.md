@@ -1,10 +1,5 @@
 # Notes
 
-## Open questions
-- **Are the yards to buy for this cloth, or for a new piece?** They're for a longer piece with the
-  same flaws, including any past today's end, so the same command with those yards gives every block.
-  A new piece with no flaws may need less.
-
 ## Rules that must always hold
 1. Every block has exactly six cuts.
 2. A block's six cuts come from the same position in the repeat, so they show the same picture.
@@ -17,7 +12,7 @@
 8. A stacked block has one cut from each layer, at the same place in each, wholly inside one strip.
 9. Whichever corner goes to the middle, the six cuts match, aren't mirrored, have their whole
    allowance and overlap nothing.
-10. The yards that a stack says to buy are enough, and an eighth less isn't.
+10. Each number of yards that a stack gives is enough for its cloth, and an eighth less isn't.
 11. No cut that's to be sewn has any part of a flaw in it, even in its seam allowance.
 12. Without `--flaw`, nothing about flaws shows in the list, the messages or the pictures.
 13. Asking a stack for more blocks never gives fewer, and fewer strips would never give as many.

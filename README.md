@@ -96,7 +96,9 @@ or run off the cloth. A cut may touch a flaw, but takes in none of it, even in i
 - **A stack** leaves out each pile that has a flaw in any layer. The other triangles keep their
   places and numbers, and nothing is shifted to dodge a flaw. Another strip can lengthen the layers
   and bring a flaw under more piles, so a stack that falls short may leave some cloth uncut.
-  The yards that you're told are for a longer piece with the same flaws.
+- **The yards** that you're told are for a longer piece with the same flaws, including any past your
+  cloth's end. If cloth without flaws would take fewer, you're told both: "it takes 3.875 yards to
+  cut 24 with these flaws, or 1.875 yards without".
 - **The map** hatches each flaw in red and labels it. A pinhole or a crease also gets a ring.
 
 Flaws add little time. Even to find that 250 yards are all flaw, a stack of quarter-inch strips takes

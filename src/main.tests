@@ -422,8 +422,10 @@ test "a stack's triangles keep their numbers past a flaw, and its blocks close u
 test "a stack that a flaw leaves short says the yards that get past it" with scenarios {
   options = "--width 8 --height 4 --blocks 2 --flaw 0,1,8x1/32"
   with_prints(() => {
-    expect run_stack("repeat 4x4", "{options} --yards 1-1/4")
-      == refused(1, "no block fits: it takes 1.375 yards to cut 2")
+    expect run_stack("repeat 4x4", "{options} --yards 1-1/4") == refused(
+      1,
+      "no block fits: it takes 1.375 yards to cut 2 with these flaws, or 0.75 yards without",
+    )
 
     enough = run_stack("repeat 4x4", "{options} --yards 1.375")
     expect enough.exit_code == 0 and enough.stderr == ""

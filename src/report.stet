@@ -1,6 +1,6 @@
 // A plan in words: the cutting list, and the phrases that the pictures share with it.
 import ./geometry { Point, Triangle }
-import ./layout { Block, Count, cuts_per_block }
+import ./layout { Block, Cloth, Count, cuts_per_block }
 import ./length { Inches }
 import ./plan { Plan, Scores }
 import ./stack { Stack }
@@ -53,11 +53,26 @@ pub fn shortfall(plan: Plan, wanted: Count) -> Text {
     return "no sampled rosette fits six times: try more --samples, more yards or a smaller size"
   }
 
-  longest = length.longest / length.yard
-  match stack.need(stacked.cloth, stacked.strip_height, wanted) {
-    :wider_cloth => "the cloth is too narrow for one triangle: try a smaller --height"
-    :yards(yards) => "{fitted}: it takes {yards} yards to cut {wanted}"
-    :more_than_longest => "{fitted}: it takes over {longest} yards to cut {wanted}"
+  advice = yards_to_buy(stacked, wanted)
+    else return "the cloth is too narrow for one triangle: try a smaller --height"
+
+  "{fitted}: {advice}"
+}
+
+// Returns none if no length would be enough, because the cloth is too narrow.
+fn yards_to_buy(stacked: Stack, wanted: Count) -> Text? {
+  (cloth, height) = (stacked.cloth, stacked.strip_height)
+  flawed = try yardage(stack.need(cloth, height, wanted))
+  sound = try yardage(stack.need(Cloth { ..cloth, flaws: [] }, height, wanted))
+  advice = "it takes {flawed} to cut {wanted}"
+  if sound == flawed { advice } else { "{advice} with these flaws, or {sound} without" }
+}
+
+fn yardage(need: stack.Need) -> Text? {
+  match need {
+    :wider_cloth => none
+    :yards(yards) => if yards.length == length.yard { "1 yard" } else { "{yards} yards" }
+    :more_than_longest => "over {length.longest / length.yard} yards"
   }
 }
 
