@@ -523,3 +523,73 @@ test "there's one figure if flaws cost no yards, and one yard is singular" with 
     expect run_stack("repeat 8x6", "--height 3-3/4 {options}").stderr == "kaleidoscope: {message}\n"
   })
 }
+
+const fine_stripe = "repeat 4x1/4\nline black width 1/10 through 0,0 4,0\n"
+
+// `whole` has the whole triangle's scores. The list's may differ by 3, and all else is exact.
+fn expect_estimate_of(whole: Str, listed: Str) {
+  (wanted, given) = (whole.split('\n').list(), listed.split('\n').list())
+  expect given.size == wanted.size
+  for index, line in wanted {
+    (exact, scores) = split_scores(line)
+    (words, estimates) = split_scores(given[index])
+    expect words == exact and estimates.size == scores.size
+    for at, score in scores { expect (estimates[at] - score).abs() <= 3 }
+  }
+}
+
+fn split_scores(line: Str) -> (Str, List<Int>) {
+  (heading, some(rest)) = line.cut_text(": ") else return (line, [])
+  ["contrast", contrast, "variety", variety, "novelty", novelty] =
+    rest.split(' ').list() else return (line, [])
+
+  (heading, [contrast, variety, novelty].filter_map(score => score.trim_suffix(",").to_int()))
+}
+
+test "narrow stripes score as stripes in a stack" with scenarios {
+  with_prints(() => {
+    blocks =
+      run_stack(fine_stripe, "--yards 2 --height {each("3-3/4", "6-3/4")}").stdout.lines()[5..]
+    expect blocks.size == 12
+    for block in blocks {
+      scores = split_scores(block).1
+      expect (scores[0] - 49).abs() <= 3 and (scores[1] - 48).abs() <= 3
+    }
+  })
+}
+
+test "narrow stripes score as stripes in a sampled run" with scenarios {
+  options = "--yards 1 --width 9 --height 3-3/4 --samples 1 --angle-step 360 --blocks 1"
+  whole = """
+    1 block (6 cuts) from 9 in by 36 in of cloth.
+    Cut triangles 3.75 in tall. With 0.25 in seams, their sides finish at 3.46 in.
+    Corners are inches across,down from the cloth's top left. The tip comes first.
+
+    Block 1, turned 0°: contrast 49, variety 48, novelty 100
+              6,0.125     8.165,3.875     3.835,3.875
+              6,3.875     8.165,7.625     3.835,7.625
+              6,7.625    8.165,11.375    3.835,11.375
+             6,11.375    8.165,15.125    3.835,15.125
+             6,15.125    8.165,18.875    3.835,18.875
+             6,18.875    8.165,22.625    3.835,22.625
+
+    """
+  with_prints(() => {
+    write_file("cloth.print", fine_stripe)
+    expect_estimate_of(whole, run_command("cloth.print out {options}").stdout)
+  })
+}
+
+test "blocks with different stripes aren't passed over as look-alikes" with scenarios {
+  print = """
+    repeat 4x4
+    line red width 1/10 through 0,0 4,0
+    line navy width 1/10 through 0,1 4,1
+    line green width 1/10 through 0,2-1/2 4,2-1/2
+    """
+  with_prints(() => {
+    write_file("cloth.print", print)
+    result = run_command("cloth.print out --yards 2 --height 3-3/4 --angle-step 180")
+    expect result.stdout.starts_with("12 blocks") and result.stderr == ""
+  })
+}
