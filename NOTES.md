@@ -30,7 +30,7 @@
   dropped. So plain cloth gives one block, unless it's stacked.
 - A strip holds as many triangles as true 60° cuts would give. Rounding doesn't add up along it.
 - A pile's corners are compared by their unrounded scores. Products within a billionth of each
-  other's size are a tie.
+  other's size are a tie. So are left and right corners that are mirror images.
 - A pile is left out if a flaw is in any of its six cuts. It doesn't count toward `--blocks`, or
   toward a later block's novelty, and the map doesn't draw it. Its strip keeps its number.
 - A flaw's numbers are rounded like other measurements, so a width that rounds to 0 is refused.

@@ -59,6 +59,12 @@ Each sampled rosette gets three scores out of 100:
 - **variety:** how many colors it has, and how evenly they're mixed
 - **novelty:** how much its rings differ from the most similar block that's already been chosen
 
+A rosette has six equally wide rings, which count equally. The scores are estimates, from 3,072
+scattered spots of the finished triangle, or up to four times as many if it has many colors. On
+stripes that repeat every 1/8 inch or more, with cuts up to 7 inches tall, they're within 10 of what
+the whole triangle would score, and on a bold print they're usually within 1 or 2. They can be
+farther off on finer prints or taller cuts, and novelty can if a ring has more than 32 colors.
+
 The one with the highest product is cut next, near the top of the cloth. If the remaining cloth can't
 supply all six copies, it's dropped, and the next is tried. This favors good blocks, and doesn't
 find the most that could be packed in.
@@ -147,7 +153,8 @@ The rest is only tested:
   search, the choice, the stack and the pictures all include flawed cloth. The last of them measure
   each flaw on the map against its rulers.
 - **The choice** of which rosettes to cut and to drop agrees with a plain model, and the scores agree
-  with worked examples.
+  with worked examples. Their limit of 10 is tested on random stripes of up to 32 colors, against a
+  model that measures the whole triangle.
 - **A stack** has the layers, strips and triangles that a plain model cuts, its neighbors share their
   knife lines, and each pile passes the check and gets its best corner. test/stacks.py follows the
   list with a 60° ruler, and compares that with the map's cuts, layers and strips, and the gallery's

@@ -16,6 +16,13 @@ pub fn Area.covers(self, point: Vector) -> Bool {
   @low.x <= point.x <= @high.x and @low.y <= point.y <= @high.y
 }
 
+pub fn Area.meets(self, other: Area) -> Bool {
+  @low.x <= other.high.x
+    and other.low.x <= @high.x
+    and @low.y <= other.high.y
+    and other.low.y <= @high.y
+}
+
 fn turned(point: Vector, angle: F64) -> Vector {
   point.rotate(vec2(angle.to_radians().cos(), angle.to_radians().sin()))
 }
@@ -78,6 +85,16 @@ pub fn Figure.covers(self, point: Vector) -> Bool {
     :ellipse(center, radii, angle) => turned(point - center, -angle).over(radii).length() <= 1.0
     :polygon(corners) => winding_number(corners, point) != 0
     :line(points, width) => distance_to_line(points, point) <= width / 2.0
+  }
+}
+
+// The figure's edge is at least this far from the point, whether that's inside it or outside.
+pub fn Figure.clearance(self, point: Vector) -> F64 {
+  match self {
+    :ellipse(center, radii, angle) =>
+      (turned(point - center, -angle).over(radii).length() - 1.0).abs() * min(radii.x, radii.y)
+    :polygon(corners) => distance_to_line(corners + [corners[0]], point)
+    :line(points, width) => (distance_to_line(points, point) - width / 2.0).abs()
   }
 }
 

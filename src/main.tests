@@ -246,21 +246,18 @@ test "a stack's layers follow a dropped repeat, and any corner may be chosen" wi
 test "a stack keeps a look-alike, and gives a tie to the left corner" with scenarios {
   print = "repeat 2x4\nground white\nrectangle black at 1,2 size 3x1\n"
   options = "--yards 1 --height 4 --blocks 3"
-  with_prints(() => {
-    expect run_stack(print, options) == CommandResult {
-      stdout: """
-        3 blocks (18 cuts) from 42 in by 36 in of cloth.
-        Cut triangles 4 in tall. With 0.25 in seams, their sides finish at 3.75 in.
-        Layers end at 4, 8, 12, 16, 20, 24 in. Stack them right side up, tops together.
-        Strips end at 4 in.
+  whole = """
+    3 blocks (18 cuts) from 42 in by 36 in of cloth.
+    Cut triangles 4 in tall. With 0.25 in seams, their sides finish at 3.75 in.
+    Layers end at 4, 8, 12, 16, 20, 24 in. Stack them right side up, tops together.
+    Strips end at 4 in.
 
-        Block 1, strip 1, triangle 1, top corner: contrast 67, variety 44, novelty 100
-        Block 2, strip 1, triangle 2, left corner: contrast 44, variety 31, novelty 39
-        Block 3, strip 1, triangle 3, top corner: contrast 67, variety 44, novelty 0
+    Block 1, strip 1, triangle 1, top corner: contrast 66, variety 43, novelty 100
+    Block 2, strip 1, triangle 2, left corner: contrast 44, variety 31, novelty 36
+    Block 3, strip 1, triangle 3, top corner: contrast 66, variety 43, novelty 0
 
-        """,
-    }
-  })
+    """
+  with_prints(() => expect_estimate_of(whole, run_stack(print, options)))
 }
 
 test "a stack that fits exactly is cut, however far it falls short" with scenarios {
@@ -402,21 +399,18 @@ test "a stack's triangles keep their numbers past a flaw, and its blocks close u
   print = "repeat 12x6\nground navy\ncircle gold at 3,3 radius 1-1/4\n"
     + "rectangle red at 11,1 size 7x1\n"
   options = "--yards 1 --width 16 --height 3-3/4 --blocks 3 --flaw 8-1/2,0,1/4x36"
-  with_prints(() => {
-    expect run_stack(print, options) == CommandResult {
-      stdout: """
-        3 blocks (18 cuts) from 16 in by 36 in of cloth.
-        Cut triangles 3.75 in tall. With 0.25 in seams, their sides finish at 3.46 in.
-        Layers end at 6, 12, 18, 24, 30, 33.75 in. Stack them right side up, tops together.
-        Strips end at 3.75 in.
+  whole = """
+    3 blocks (18 cuts) from 16 in by 36 in of cloth.
+    Cut triangles 3.75 in tall. With 0.25 in seams, their sides finish at 3.46 in.
+    Layers end at 6, 12, 18, 24, 30, 33.75 in. Stack them right side up, tops together.
+    Strips end at 3.75 in.
 
-        Block 1, strip 1, triangle 1, top corner: contrast 40, variety 67, novelty 100
-        Block 2, strip 1, triangle 2, bottom corner: contrast 23, variety 17, novelty 63
-        Block 3, strip 1, triangle 6, right corner: contrast 32, variety 50, novelty 49
+    Block 1, strip 1, triangle 1, top corner: contrast 41, variety 67, novelty 100
+    Block 2, strip 1, triangle 2, bottom corner: contrast 23, variety 17, novelty 63
+    Block 3, strip 1, triangle 6, right corner: contrast 32, variety 50, novelty 49
 
-        """,
-    }
-  })
+    """
+  with_prints(() => expect_estimate_of(whole, run_stack(print, options)))
 }
 
 test "a stack that a flaw leaves short says the yards that get past it" with scenarios {
@@ -527,8 +521,10 @@ test "there's one figure if flaws cost no yards, and one yard is singular" with 
 const fine_stripe = "repeat 4x1/4\nline black width 1/10 through 0,0 4,0\n"
 
 // `whole` has the whole triangle's scores. The list's may differ by 3, and all else is exact.
-fn expect_estimate_of(whole: Str, listed: Str) {
-  (wanted, given) = (whole.split('\n').list(), listed.split('\n').list())
+fn expect_estimate_of(whole: Str, result: CommandResult) {
+  expect result.exit_code == 0 and result.stderr == ""
+
+  (wanted, given) = (whole.split('\n').list(), result.stdout.split('\n').list())
   expect given.size == wanted.size
   for index, line in wanted {
     (exact, scores) = split_scores(line)
@@ -547,9 +543,9 @@ fn split_scores(line: Str) -> (Str, List<Int>) {
 }
 
 test "narrow stripes score as stripes in a stack" with scenarios {
+  options = each("--yards 2 --height 3-3/4", "--yards 3 --height 6-3/4")
   with_prints(() => {
-    blocks =
-      run_stack(fine_stripe, "--yards 2 --height {each("3-3/4", "6-3/4")}").stdout.lines()[5..]
+    blocks = run_stack(fine_stripe, options).stdout.lines()[5..]
     expect blocks.size == 12
     for block in blocks {
       scores = split_scores(block).1
@@ -576,7 +572,7 @@ test "narrow stripes score as stripes in a sampled run" with scenarios {
     """
   with_prints(() => {
     write_file("cloth.print", fine_stripe)
-    expect_estimate_of(whole, run_command("cloth.print out {options}").stdout)
+    expect_estimate_of(whole, run_command("cloth.print out {options}"))
   })
 }
 

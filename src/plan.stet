@@ -1,5 +1,6 @@
 // Chooses the blocks to cut, one at a time: the best of the sampled rosettes, or the best corner of
 // each pile in a stack.
+import parallel
 import random
 import ./copies
 import ./flaw { Flaw }
@@ -7,7 +8,7 @@ import ./geometry { Point }
 import ./layout { Cloth, Count, Layout }
 import ./length { Extent, Length }
 import ./print { Print }
-import ./rosette { Rosette }
+import ./rosette { Rosette, swatch_for }
 import ./stack { Stack, any_corner_keeps_pile }
 import ./wedge { Template, Wedge }
 
@@ -98,18 +99,18 @@ fn sample(print: Print, request: Request) -> List<Candidate> {
   angles = Int(360).ceil_div(request.angle_step)
   columns = print.repeat.width.ceil_div(position_step)
   rows = print.repeat.height.ceil_div(position_step)
-  var rng = random.new(request.seed), seen = Set<(Int, Point)>(), samples = List<Candidate>()
+  var rng = random.new(request.seed), samples = Set<(Int, Point)>()
   while samples.size < min(request.samples, angles * columns * rows) {
     angle = rng.below(angles) * request.angle_step
     position = Point { x: rng.below(columns) * position_step, y: rng.below(rows) * position_step }
-    if not seen.add((angle, position)) { continue }
-
-    wedge = Wedge(request.template, angle)
-    rosette = Rosette(print, wedge.finished.moved(position))
-    samples.push(Candidate { wedge, position, rosette })
+    _ = samples.add((angle, position))
   }
 
-  samples
+  swatch = swatch_for(print, samples.size)
+  parallel.map(samples.keys(), ((angle, position)) => {
+    wedge = Wedge(request.template, angle)
+    Candidate { wedge, position, rosette: Rosette(swatch, wedge.finished.moved(position)) }
+  })
 }
 
 fn put_best_last(edit candidates: List<Candidate>) {
@@ -132,6 +133,7 @@ pub fn cut_stack(print: Print, stack: Stack, seam: Length) -> Plan {
   claim every pile, block in result.layout.blocks { stack.has_pile(pile, block) }
 
   template = Template { size: :height(stack.strip_height), seam }
+  judged = judge_corners(print, stack, seam)
   var layout = Layout(stack.cloth), scores = List<Scores>(), sewn = List<Rosette>()
   for pile in 0..stack.piles() {
     invariant layout.blocks.size == pile
@@ -140,7 +142,7 @@ pub fn cut_stack(print: Print, stack: Stack, seam: Length) -> Plan {
 
     cuts = stack.cut_pile(pile, seam)
     choices = cuts.choices()
-    rosettes = choices.map(block => Rosette(print, block.piece(0)))
+    rosettes = judged[pile]
     rivals = rosettes.map(rosette => scores_beside(sewn, rosette))
     best = first_of_the_best(rivals)
     proof any_corner_keeps_pile(stack, pile, cuts, choices[best])
@@ -151,6 +153,14 @@ pub fn cut_stack(print: Print, stack: Stack, seam: Length) -> Plan {
   }
 
   Plan { layout, template, scores, dropped: 0, stack }
+}
+
+// Returns the rosettes of each pile's three choices.
+fn judge_corners(print: Print, stack: Stack, seam: Length) -> List<List<Rosette>> {
+  swatch = swatch_for(print, 3 * stack.piles())
+  parallel.filled_by(stack.piles(), pile => {
+    stack.cut_pile(pile, seam).choices().map(block => Rosette(swatch, block.piece(0)))
+  })
 }
 
 fn scores_beside(sewn: [Rosette], rosette: Rosette) -> Scores {

@@ -23,12 +23,14 @@ test "with cloth to spare, each block is the best sample, given those before it"
   samples = sample(print, usual).map(candidate => candidate.rosette)
   var earlier = List<Rosette>()
   for index, block in plan.layout.blocks {
-    sewn = Rosette(print, block.wedge.finished.moved(block.cuts[5].tip))
+    sewn = rosette_of(print, block.wedge.finished.moved(block.cuts[5].tip))
     expect plan.scores[index] == scores_after(earlier, sewn)
     expect samples.all(other => scores_after(earlier, other).merit() <= plan.scores[index].merit())
     earlier.push(sewn)
   }
 }
+
+fn rosette_of(print: Print, piece: Triangle) -> Rosette { Rosette(swatch_for(print, 1), piece) }
 
 fn scores_after(earlier: [Rosette], rosette: Rosette) -> Scores {
   novelty = earlier.map(other => other.difference(rosette)).min() else 1.0
@@ -177,9 +179,10 @@ test "on any cloth, a block's cuts match, and no two share any area" (seed: u32)
   layout = make(print, Request { ..request, blocks: 8 }).layout
   expect not layout.blocks.is_empty()
 
+  swatch = swatch_for(print, 1)
   for block in layout.blocks {
     offset = Point { x: rng.between(-inch, inch), y: rng.between(-inch, inch) }
-    expect Set.of(block.cuts.map(cut => print.color_at(cut.third.moved(offset)))).size == 1
+    expect Set.of(block.cuts.map(cut => swatch.ink_at(outline(cut.moved(offset))[2]))).size == 1
   }
 
   cuts = layout.cuts()
@@ -205,12 +208,12 @@ test "each pile gets its best corner, given the corners that were chosen before 
   var earlier = List<Rosette>()
   for index, block in plan.layout.blocks {
     piece = block.piece(5)
-    expect plan.scores[index] == scores_after(earlier, Rosette(print, piece))
+    expect plan.scores[index] == scores_after(earlier, rosette_of(print, piece))
     for other in [piece.with_next_tip(), piece.with_next_tip().with_next_tip()] {
-      expect product(scores_after(earlier, Rosette(print, other))) <= product(plan.scores[index])
+      expect product(scores_after(earlier, rosette_of(print, other))) <= product(plan.scores[index])
     }
 
-    earlier.push(Rosette(print, piece))
+    earlier.push(rosette_of(print, piece))
   }
 }
 

@@ -2,7 +2,6 @@
 import colors { Color }
 import vectors { vec2 }
 import ./figure { Area, Figure, Vector }
-import ./geometry { Point }
 import ./length { to_inches }
 import ./repeat { Repeat }
 
@@ -15,13 +14,10 @@ pub type Print {
   pub readonly repeat: Repeat,
   pub readonly ground: Color,
   pub readonly shapes: List<Shape>,  // Later shapes cover earlier ones.
-  first_repeat: List<Stamp>,
 }
 
 pub fn Print.new(repeat: Repeat, ground: Color, take shapes: List<Shape>) -> Print {
-  var print = Print { repeat, ground, shapes, first_repeat: [] }
-  print.first_repeat = print.stamps_in_first_column(repeat.height)
-  print
+  Print { repeat, ground, shapes }
 }
 
 // Returns every stamp that reaches into the top `depth` of the first column of repeats, in the
@@ -48,16 +44,4 @@ pub fn Print.stamps_in_first_column(self, depth: Int) -> List<Stamp> {
 // Returns the fewest steps that go at least this far.
 fn steps_to(distance: F64, step: F64) -> Int {
   (distance / step).ceil().to_int() else panic("a print's measurements are in range")
-}
-
-pub fn Print.color_at(self, point: Point) -> Color {
-  position = @repeat.position(point)
-  spot = vec2(to_inches(position.x), to_inches(position.y))
-  for stamp in reverse @first_repeat {
-    if stamp.area.covers(spot) and @shapes[stamp.shape].figure.covers(spot - stamp.offset) {
-      return @shapes[stamp.shape].color
-    }
-  }
-
-  @ground
 }

@@ -1,18 +1,28 @@
 // Judges the picture that six copies of a wedge make. The eye reads a rosette as rings around its
 // middle, so it's summed up by the mix of colors in each ring. Every score is from 0 to 1.
 import colors { Color }
-import vectors { Vec3, vec3 }
+import random
+import vectors { Vec3, vec2, vec3 }
+import ./figure { Vector }
 import ./geometry { Point, Triangle }
+import ./length { to_inches }
 import ./print { Print }
+import ./swatch { Swatch }
 
 const ring_count = 6
-const rows_per_ring = 4
-const row_count = ring_count * rows_per_ring
-const spots_per_row = 16
-const spots_per_ring = rows_per_ring * spots_per_row
-const spot_count = ring_count * spots_per_ring
 
-// How many of the spots that were looked at have each color.
+// A ring is looked at in batches of spots. The more colors it has, the more it takes to measure
+// their shares. A batch has two spots in each row.
+const rows_per_batch = 256
+const spots_per_batch = 2 * rows_per_batch
+const colors_per_batch = 4
+const max_batches = 4
+
+// However many batches a ring takes, its colors are counted out of the same number of parts.
+const parts_per_ring = max_batches * spots_per_batch
+const part_count = ring_count * parts_per_ring
+
+// How many parts have each color.
 type Mix = Map<Color, Int>
 
 pub type Rosette {
@@ -21,17 +31,22 @@ pub type Rosette {
   rings: List<Mix>,
 }
 
-// `finished` is the part of the cloth that shows, without its seam allowance.
-pub fn Rosette.new(print: Print, finished: Triangle) -> Rosette {
-  spots = List.filled_by(spot_count, index => {
-    print.color_at(spot(finished, index / spots_per_row, index % spots_per_row))
-  })
+// Prepares a print for judging about this many rosettes.
+pub fn swatch_for(print: Print, rosettes: Size) -> Swatch {
+  Swatch(print, rosettes * ring_count * spots_per_batch)
+}
 
-  whole = mix_of(spots)
-  rings = spots.chunks(spots_per_ring).map(mix_of)
+// `finished` is the part of the cloth that shows, without its seam allowance.
+pub fn Rosette.new(swatch: Swatch, finished: Triangle) -> Rosette {
+  rings = List.filled_by(ring_count, ring => ring_mix(swatch, finished, ring))
+  var whole = Map<Color, Int>()
+  for ring in rings {
+    for color, count in ring { whole.get_or_insert(color, 0) += count }
+  }
+
   Rosette {
     contrast: (spread(whole) + step_between(rings)) / 2.0,
-    variety: 1.0 - whole.values().sum(count => (F64(count) / F64(spot_count)).powi(2)),
+    variety: 1.0 - whole.values().sum(count => (F64(count) / F64(part_count)).powi(2)),
     rings,
   }
 }
@@ -45,26 +60,63 @@ pub fn Rosette.difference(self, other: Rosette) -> F64 {
     }
   }
 
-  1.0 - F64(in_common) / F64(spot_count)
+  1.0 - F64(in_common) / F64(part_count)
 }
 
-// Rows run from the tip to the base. Each has as many spots, so the middle of a block counts most.
-fn spot(triangle: Triangle, row: Int, place: Int) -> Point {
-  Triangle { tip, second, third } = triangle
-  whole = 4 * row_count * spots_per_row
-  to_second = (2 * row + 1) * (2 * place + 1)
-  to_third = (2 * row + 1) * 2 * spots_per_row - to_second
-  Point {
-    x: tip.x + ((second.x - tip.x) * to_second + (third.x - tip.x) * to_third).floor_div(whole),
-    y: tip.y + ((second.y - tip.y) * to_second + (third.y - tip.y) * to_third).floor_div(whole),
+// How far a spot is from the tip along each side, as a share of that side.
+data Spot { first: F64, second: F64 }
+
+// Each ring's batches. Rows run from the tip to the base, and each has as many spots, so the middle
+// of a block counts most. Steps of the golden ratio spread the spots along their rows, and each is
+// nudged at random, since stripes could keep step with an even pattern and slip between its spots.
+const ring_batches: List<List<List<Spot>>> = List.filled_by(ring_count, ring => {
+  List.filled_by(max_batches, batch => scatter(ring, ring * max_batches + batch))
+})
+
+fn scatter(ring: Size, seed: Int) -> List<Spot> {
+  golden_ratio = (1.0 + F64(5).sqrt()) / 2.0
+  var rng = random.new(seed), spots = List<Spot>()
+  start = rng.float()
+  for row in 0..rows_per_batch {
+    depth = (F64(ring) + (F64(row) + rng.float()) / F64(rows_per_batch)) / F64(ring_count)
+    across = (start + F64(row) * golden_ratio + rng.float() / 16.0).floor_mod(1.0) / 2.0
+    spots.push(Spot { first: depth * across, second: depth * (1.0 - across) })
   }
+
+  spots
 }
 
-fn mix_of(spots: [Color]) -> Mix {
+fn ring_mix(swatch: Swatch, finished: Triangle, ring: Size) -> Mix {
+  // Every copy of a cut is measured in the first repeat, so that they all round alike.
+  tip = in_inches(swatch.repeat.position(finished.tip))
+  sides = finished.moved(finished.tip.opposite())
+  (right, left) = (in_inches(sides.second), in_inches(sides.third))
+  var counts = List.filled(swatch.palette.size, 0), batches = 0, needed = 1
+  while batches < needed {
+    for spot in ring_batches[ring][batches] {
+      // Each spot's mirror image is looked at too, so that mirror-image cuts tie.
+      counts[swatch.ink_at(tip + (right * spot.first + left * spot.second))] += 1
+      counts[swatch.ink_at(tip + (left * spot.first + right * spot.second))] += 1
+    }
+
+    batches += 1
+    if batches == needed and color_count(counts) >= needed * colors_per_batch {
+      needed = min(2 * needed, max_batches)
+    }
+  }
+
   var mix = Map<Color, Int>()
-  for color in spots { mix.increment(color) }
+  for ink, count in counts {
+    if count > 0 { mix[swatch.palette[ink]] = count * (max_batches / batches) }
+  }
+
   mix
 }
+
+fn in_inches(point: Point) -> Vector { vec2(to_inches(point.x), to_inches(point.y)) }
+
+// Returns how many evenly mixed colors would be as hard to measure. A rare one counts for little.
+fn color_count(counts: [Int]) -> Int { counts.sum(count => count.isqrt()).pow(2) / counts.sum() }
 
 // Distances in Oklab follow what the eye sees. From black to white is 1.
 fn oklab(color: Color) -> Vec3<F64> {

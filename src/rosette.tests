@@ -11,7 +11,7 @@ fn rosette_of(shapes: Str) -> Rosette {
     third: Point { x: 5_359, y: 60_000 },
   }
 
-  Rosette(print_file.parse("repeat 8x2\n{shapes}"), finished)
+  Rosette(swatch_for(print_file.parse("repeat 8x2\n{shapes}"), 1), finished)
 }
 
 fn stripe(color: Str, y: F64) -> Text { "rectangle {color} at 4,{y} size 9x1\n" }
@@ -135,9 +135,9 @@ fn draw_wedge(edit rng: random.Rng) -> Wedge {
 test "stripes score within 10 of what the whole triangle would" (seed: u32) {
   var rng = random.new(seed)
   stripes = draw_stripes(edit rng, each(2, 4, 8, 32))
-  (print, finished) = (stripes.print(), draw_wedge(edit rng).finished)
+  (swatch, finished) = (swatch_for(stripes.print(), 2), draw_wedge(edit rng).finished)
   pieces = List.filled_by(2, _ => finished.moved(Point { x: rng.below(inch), y: rng.below(inch) }))
-  rosettes = pieces.map(piece => Rosette(print, piece))
+  rosettes = pieces.map(piece => Rosette(swatch, piece))
   wholes = pieces.map(piece => stripes.whole_rings(piece))
   for index, rosette in rosettes {
     (contrast, variety) = stripes.contrast_and_variety(wholes[index])
@@ -145,4 +145,20 @@ test "stripes score within 10 of what the whole triangle would" (seed: u32) {
   }
 
   expect (rosettes[0].difference(rosettes[1]) - whole_difference(wholes[0], wholes[1])).abs() < 0.1
+}
+
+test "on a print that's its own mirror image, the left and right corners tie" (seed: u32) {
+  var rng = random.new(seed), text = "repeat 8x5\n"
+  for color in ["red", "navy", "gold", "teal", "black", "pink"] {
+    (x, y, turn) = (rng.below(400), rng.below(500), rng.below(180))
+    text.add("ellipse {color} at {x}/100,{y}/100 size 3x1/2 turn {turn}\n")
+    text.add("ellipse {color} at {800 - x}/100,{y}/100 size 3x1/2 turn -{turn}\n")
+  }
+
+  swatch = swatch_for(print_file.parse(text), 2)
+  wedge = Wedge.from_strip(rng.between(inch, 7 * inch), inch / 4, rng.below(2) == 0)
+  piece = wedge.finished.moved(Point { x: 4 * inch, y: rng.below(5 * inch) }).with_next_tip()
+  (first, second) = (Rosette(swatch, piece), Rosette(swatch, piece.with_next_tip()))
+  expect first.contrast == second.contrast and first.variety == second.variety
+  expect first.difference(second) == 0.0
 }

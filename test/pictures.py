@@ -15,6 +15,7 @@ from fabric import Fabric
 from viewer import Picture, points, rotation
 
 PROJECT = pathlib.Path(__file__).resolve().parent.parent
+SCATTERED = 1440
 
 
 def edges(triangle):
@@ -186,16 +187,23 @@ def check_summary(listing, pictures, cuts, options):
 
 
 def spots(triangle):
-    """Returns the spots that a rosette is scored at: 24 rows of 16, from the tip to the base."""
+    """Returns 24 rows of 16 spots, from the tip to the base."""
     tip, second, third = triangle
     base = [third + (second - third) * (place + 0.5) / 16 for place in range(16)]
     return [tip + (end - tip) * (row + 0.5) / 24 for row in range(24) for end in base]
 
 
-def check_colors(picture, mark, outline, fabric, chosen):
+def scattered(triangle):
+    """Returns spots that stand for the whole triangle, ring by ring. They aren't the program's."""
+    tip, second, third = triangle
+    ends = (third + (second - third) * (row * 2 ** 0.5 % 1) for row in range(SCATTERED))
+    return [tip + (end - tip) * (row + 0.5) / SCATTERED for row, end in enumerate(ends)]
+
+
+def check_colors(picture, mark, outline, fabric, chosen, among=spots):
     """A mark shows the cloth that's inside its outline. Returns its colors at the chosen spots."""
     colors = []
-    for on_page, on_cloth in zip(spots(mark.corners()[:3])[chosen], spots(outline)[chosen]):
+    for on_page, on_cloth in zip(among(mark.corners()[:3])[chosen], among(outline)[chosen]):
         colors.append(picture.color_of(mark, on_page))
 
         # A picture's numbers have four places, so a shape's edge may have moved that much.
@@ -204,15 +212,16 @@ def check_colors(picture, mark, outline, fabric, chosen):
     return colors
 
 
-def check_rosettes(picture, pieces, fabric):
+def check_rosettes(picture, pieces, fabric, among=spots):
     """Checks every sixth spot of each piece in the first 12 blocks. Returns their rings' colors."""
     rosettes = []
     for block in sixes(list(zip(picture.of_class("piece"), pieces)))[:12]:
-        colors = [None] * 384
+        colors = [None] * len(among(pieces[0]))
         for index, (mark, piece) in enumerate(block):
             assert picture.top_mark(spots(mark.corners())[-1]) is mark, piece
-            colors[index::6] = check_colors(picture, mark, piece, fabric, slice(index, None, 6))
-        rosettes.append(Counter((spot // 64, color) for spot, color in enumerate(colors)))
+            chosen = slice(index, None, 6)
+            colors[chosen] = check_colors(picture, mark, piece, fabric, chosen, among)
+        rosettes.append(Counter((6 * at // len(colors), color) for at, color in enumerate(colors)))
     return rosettes
 
 
@@ -227,15 +236,17 @@ def check_allowances(cutting_map, cuts, fabric):
             assert on_top.attributes["class"] in ("allowance", "piece"), cut
 
 
-def check_scores(listing, rosettes):
-    """The rosettes that are shown are the ones that were scored."""
+def check_scores(listing, picture, pieces, fabric):
+    """The rosettes that are shown are the ones that were scored. An estimate may be off by 3."""
     scores = re.findall(r"variety (\d+), novelty (\d+)", listing)
+    rosettes = check_rosettes(picture, pieces, fabric, scattered)
     for index, rings in enumerate(rosettes):
         whole = Counter(color for _, color in rings.elements())
-        variety = 1 - sum((count / 384) ** 2 for count in whole.values())
-        novelty = 1 - max(((rings & other).total() / 384 for other in rosettes[:index]), default=0)
+        variety = 1 - sum((count / SCATTERED) ** 2 for count in whole.values())
+        likeness = max(((rings & other).total() for other in rosettes[:index]), default=0)
+        novelty = 1 - likeness / SCATTERED
         for listed, shown in zip(scores[index], (variety, novelty)):
-            assert abs(int(listed) - 100 * shown) < 1, (index, scores[index], variety, novelty)
+            assert abs(int(listed) - 100 * shown) <= 3, (index, scores[index], variety, novelty)
 
 
 def check_cuts(cuts, pieces, fabric, options):
@@ -327,7 +338,7 @@ def check(path, flaws=(), **options):
     check_colors(cutting_map, faded, [0, cloth.real, cloth], fabric, slice(None))
     check_rosettes(cutting_map, pieces, fabric)
     check_allowances(cutting_map, cuts, fabric)
-    check_scores(listing, check_rosettes(gallery, pieces, fabric))
+    check_scores(listing, gallery, pieces, fabric)
     return len(cuts) // 6
 
 

@@ -110,7 +110,7 @@ def check(path, flaws=(), **options):
 
     pictures.check_allowances(cutting_map, cuts, fabric)
     pictures.check_rosettes(gallery, [mark.outline() for mark in gallery.of_class("piece")], fabric)
-    pictures.check_scores(listing, pictures.check_rosettes(cutting_map, pieces, fabric))
+    pictures.check_scores(listing, cutting_map, pieces, fabric)
     return len(blocks)
 
 

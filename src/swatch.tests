@@ -1,7 +1,14 @@
 import random
+import ./geometry { Point }
 import ./length { inch }
+import ./print { Shape }
+import ./print_file
 
 const white = colors.rgb(255, 255, 255)
+
+fn Swatch.color_at(self, point: Point) -> Color {
+  @palette[@ink_at(vec2(to_inches(point.x), to_inches(point.y)))]
+}
 
 data Dot { x: Int, y: Int, radius: Int, color: Color }
 
@@ -29,8 +36,9 @@ fn model_color(repeat: Repeat, dots: [Dot], point: Point) -> Color {
 test "a shape that runs off the repeat comes back on the other side, after any drop" {
   dot = Dot { x: 0, y: inch, radius: inch, color: colors.rgb(255, 0, 0) }
   print = Print(Repeat { width: 6 * inch, height: 6 * inch, drop: 3 * inch }, white, [dot.shape()])
-  expect print.color_at(Point { x: 55_000, y: 4 * inch }) == dot.color
-  expect print.color_at(Point { x: 55_000, y: inch }) == white
+  swatch = Swatch(print, 10_000)
+  expect swatch.color_at(Point { x: 55_000, y: 4 * inch }) == dot.color
+  expect swatch.color_at(Point { x: 55_000, y: inch }) == white
 }
 
 test "colors match those of a cloth that's printed one shape at a time" (seed: u32) {
@@ -44,9 +52,35 @@ test "colors match those of a cloth that's printed one shape at a time" (seed: u
     color: colors.rgb(u8(index), 0, 0),
   })
 
-  print = Print(repeat, white, dots.map(dot => dot.shape()))
+  swatch = Swatch(Print(repeat, white, dots.map(dot => dot.shape())), rng.below(10_000))
   for _ in 0..20 {
     point = Point { x: rng.below(12 * inch), y: rng.below(12 * inch) }
-    expect print.color_at(point) == model_color(repeat, dots, point)
+    expect swatch.color_at(point) == model_color(repeat, dots, point)
+  }
+}
+
+const lopsided: Str = embed "../test/lopsided.print"
+
+// Prints every stamp of the first repeat in turn.
+fn stamped_color(print: Print, stamps: [Stamp], point: Point) -> Color {
+  position = print.repeat.position(point)
+  spot = vec2(to_inches(position.x), to_inches(position.y))
+  var color = print.ground
+  for stamp in stamps {
+    shape = print.shapes[stamp.shape]
+    if shape.figure.covers(spot - stamp.offset) { color = shape.color }
+  }
+
+  color
+}
+
+test "the cells change no color of any kind of shape, however many there are" (seed: u32) {
+  var rng = random.new(seed)
+  print = print_file.parse(lopsided)
+  swatch = Swatch(print, rng.below(each(100, 3_000, 100_000)))
+  stamps = print.stamps_in_first_column(print.repeat.height)
+  for _ in 0..200 {
+    point = Point { x: rng.between(-9 * inch, 30 * inch), y: rng.between(-9 * inch, 30 * inch) }
+    expect swatch.color_at(point) == stamped_color(print, stamps, point)
   }
 }
