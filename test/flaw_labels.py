@@ -5,6 +5,9 @@ Points are complex numbers, in the page's pixels. A box is its top left and bott
 """
 import itertools
 import os
+import pathlib
+import random
+import re
 import subprocess
 
 from pictures import GARDEN, arguments
@@ -22,20 +25,53 @@ def overlap(a, b):
     return all(gap.real > 0 and gap.imag > 0 for gap in (a[1] - b[0], b[1] - a[0]))
 
 
+def holds(outer, inner):
+    return all(gap.real > 0 and gap.imag > 0 for gap in (inner[0] - outer[0], outer[1] - inner[1]))
+
+
 def check(options, flaws):
     """Returns how many flaws are labeled."""
     command = [os.environ["PROGRAM"], GARDEN, "quilt", *options.split(), *arguments({}, flaws)]
     subprocess.run(command, check=True, capture_output=True)
-    cutting_map = Picture("quilt/cutting-map.svg")
-    words = {box_around(mark.place(), WORD) for mark in cutting_map.marks if mark.text == "Flaw"}
+    path = pathlib.Path("quilt/cutting-map.svg")
+    cutting_map = Picture(path)
+    [cloth] = cutting_map.of_class("cloth")
+
+    # Each word is drawn twice, and has a tooltip that says whose it is.
+    places = [mark.place() for mark in cutting_map.marks if mark.text == "Flaw"][::2]
+    owners = re.findall(r"<title>Flaw ([\d.]+),([\d.]+),", path.read_text(encoding="utf-8"))
+    words = [box_around(place, WORD) for place in places]
     hatched = [mark.corners()[::2] for mark in cutting_map.of_class("flaw")]
+    rings = [mark.corners()[::2] for mark in cutting_map.of_class("ring")]
     dots_and_numbers = [
         box_around(mark.place(), mark.number("r") * abs(mark.transform.across) * (1 + 1j))
         for mark in cutting_map.of_tag("circle")
     ]
-    for word, mark in itertools.product(words, hatched + dots_and_numbers):
-        assert not overlap(word, mark), (options, flaws, word, mark)
+    assert len(hatched) == len(flaws), command
+    assert len(rings) == 2 * sum(min(flaw[2:]) < 1 / 3 for flaw in flaws), command
+
+    for word, (across, down) in zip(words, owners, strict=True):
+        assert all(map(cutting_map.shows, word)), command
+        assert not any(overlap(word, mark) for mark in rings + dots_and_numbers), (command, word)
+
+        # It may be written on its own flaw, if that shows all around it.
+        corner = cloth.transform.apply(complex(float(across), float(down)))
+        under = [area for area in hatched if overlap(word, area)]
+        assert len(under) <= 1, (command, word)
+        assert all(abs(area[0] - corner) < 1e-6 and holds(area, word) for area in under), command
+
+    assert not any(overlap(a, b) for a, b in itertools.combinations(words, 2)), command
     return len(words)
+
+
+def draw_flaws(rng):
+    """Pinholes, creases and stains, which crowd each other, the cuts and the cloth's edges."""
+    spread = rng.choice([2, 8, 20])
+    sizes = [[0.03, 0.375, 1, 2, 30], [0.03, 0.375, 1, 2]]
+    return [
+        (*(rng.randrange(8 * spread) / 8 for _ in "xy"), *map(rng.choice, rng.sample(sizes, 2)))
+        for _ in range(rng.randint(1, 8))
+    ]
 
 
 assert check("--yards 2 --size 4", [(10, 10, 0.375, 0.375), (10, 10.625, 0.375, 0.375)]) == 2
@@ -43,3 +79,10 @@ assert check("--yards 2 --size 4", [(20.25, 2.1, 0.0313, 0.0313)]) == 1
 
 # Wherever the scores put a sampled run's cuts, this pinhole is just above a stack's dot.
 assert check("--yards 2 --height 3 --stack", [(5.2, 11.7, 0.0313, 0.0313)]) == 1
+
+# A stain's word makes way for a pinhole in its middle, and the pinhole's has no room.
+assert check("--yards 2 --size 4", [(10, 10, 6, 6), (13, 13, 0.03, 0.03)]) == 1
+
+for seed in range(60):
+    for kind in "--size 2 --samples 50", "--height 1.5 --stack":
+        check(f"--yards 8 --width 20 {kind}", draw_flaws(random.Random(seed)))
