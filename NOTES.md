@@ -16,6 +16,7 @@
 11. No cut that's to be sewn has any part of a flaw in it, even in its seam allowance.
 12. Without `--flaw`, nothing about flaws shows in the list, the messages or the pictures.
 13. Asking a stack for more blocks never gives fewer, and fewer strips would never give as many.
+14. The map's words hide no other flaw, and no cut's dot or number.
 
 ## Other rules
 - Triangles are equilateral, so a block is a hexagon.
@@ -36,6 +37,9 @@
 - A flaw's numbers are rounded like other measurements, so a width that rounds to 0 is refused.
   Cuts are kept off it by their unrounded corners, and not by the list's.
 - The map shows only the part of a flaw that's on the cloth.
+- The word "Flaw" is tried at a few places on its flaw, and then right beside it. It also keeps off
+  other flaws' rings and words, the rulers' numbers and the strips' titles. So a flaw that's well
+  inside another has no word.
 - Finding fewer blocks than were asked for is a success, with a message on standard error.
 - A run replaces the two pictures in its folder. If no block fits, it leaves the folder alone.
 - Runs that share a folder take turns to save. One that's cut short may leave a gallery with no map.

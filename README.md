@@ -105,7 +105,8 @@ or run off the cloth. A cut may touch a flaw, but takes in none of it, even in i
 - **The yards** that you're told are for a longer piece with the same flaws, including any past your
   cloth's end. If cloth without flaws would take fewer, you're told both: "it takes 3.875 yards to
   cut 24 with these flaws, or 1.875 yards without".
-- **The map** hatches each flaw in red and labels it. A pinhole or a crease also gets a ring.
+- **The map** hatches each flaw in red and labels it. A pinhole or a crease also gets a ring. The
+  word "Flaw" never covers another flaw, or a cut's dot or number, and is left out if it has no room.
 
 Flaws add little time. Even to find that 250 yards are all flaw, a stack of quarter-inch strips takes
 under 2 seconds.
@@ -151,7 +152,8 @@ The rest is only tested:
   test/tight_cloth.py checks that it answers in seconds when the cloth is nearly enough.
 - **A flaw** costs only the cuts that it's in, against a search of a fine grid. The tests of the
   search, the choice, the stack and the pictures all include flawed cloth. The last of them measure
-  each flaw on the map against its rulers.
+  each flaw on the map against its rulers, and test/flaw_labels.py checks that the word "Flaw" hides
+  nothing on maps of random, crowded flaws.
 - **The choice** of which rosettes to cut and to drop agrees with a plain model, and the scores agree
   with worked examples. Their limit of 10 is tested on random stripes of up to 32 colors, against a
   model that measures the whole triangle.

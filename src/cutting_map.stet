@@ -1,9 +1,10 @@
 // Draws the cloth with every cut marked on it, between rulers.
 import markup
-import vectors { Vec2, vec2 }
+import vectors { vec2 }
+import ./figure { Area, Vector }
 import ./flaw { Flaw }
 import ./geometry { Point, Triangle }
-import ./layout { Block, Cloth, Layout }
+import ./layout { Block, Cloth }
 import ./length { inch, to_inches }
 import ./plan { Plan }
 import ./print { Print }
@@ -22,6 +23,9 @@ const flaw_color = "#d50000"
 
 // A flaw that's too thin to show its hatching gets a ring.
 const min_hatched_pixels = 8.0
+
+// Half the size of the word "Flaw" with its white edge, even in a wide font.
+const label_reach: Vector = vec2(19.0, 9.0)
 
 // A band's outline runs past the cloth's right edge by its overhang, to hold its label.
 table Band | title: Str | color: Str | line_width: F64 | font_size: F64 | overhang: F64 {
@@ -42,7 +46,7 @@ pub fn draw(print: Print, plan: Plan) -> Text {
     drawn_width += Band.layer.overhang
   }
 
-  if not cloth.flaws.is_empty() { body.append(marked_flaws(plan.layout)) }
+  if not cloth.flaws.is_empty() { body.append(marked_flaws(plan)) }
 
   key =
     "Cut on the solid lines and sew on the dashed ones. Each dot goes to the middle of its block."
@@ -58,11 +62,11 @@ pub fn draw(print: Print, plan: Plan) -> Text {
 
 fn pixels(distance: Int) -> F64 { to_inches(distance) * pixels_per_inch }
 
-fn on_page(point: Point) -> Vec2<F64> {
+fn on_page(point: Point) -> Vector {
   vec2(cloth_left + pixels(point.x), cloth_top + pixels(point.y))
 }
 
-fn middle_on_page(triangle: Triangle) -> Vec2<F64> {
+fn middle_on_page(triangle: Triangle) -> Vector {
   (on_page(triangle.tip) + on_page(triangle.second) + on_page(triangle.third)) / 3.0
 }
 
@@ -134,7 +138,6 @@ fn Band.draw(self, index: Size, cloth: Cloth, top: Int, end: Int) -> Html {
 fn marked_cut(block_index: Size, block: Block, cut_index: Size) -> Html {
   (cut, piece) = (block.cuts[cut_index], block.piece(cut_index))
   color = svg.hex(svg.block_color(block_index))
-  side = block.wedge.template.side_in_inches()
   marks = on_cloth("""
     <g stroke="#332e29" stroke-width="0.04" stroke-linejoin="round">
     <title>Block {block_index + 1}, with its tip at {report.place(cut.tip)}</title>
@@ -143,12 +146,17 @@ fn marked_cut(block_index: Size, block: Block, cut_index: Size) -> Html {
     <polygon class="cut" points="{svg.points(cut)}" fill="{color}" fill-opacity="0.4"/>
     <polygon class="piece" points="{svg.points(piece)}" fill="url(#print)" stroke-dasharray="0.15"/>
     <circle cx="{to_inches(piece.tip.x)}" cy="{to_inches(piece.tip.y)}"
-      r="{min(0.14, side / 12.0)}" fill="white"/></g>
+      r="{dot_inches(block)}" fill="white"/></g>
     """)
 
   middle = middle_on_page(piece)
-  "{marks}{svg.badge(block_index, middle.x, middle.y, min(10.0, 5.0 * side))}\n"
+  "{marks}{svg.badge(block_index, middle.x, middle.y, badge_pixels(block))}\n"
 }
+
+// These are the radii of a cut's dot, and of the disk that has its number.
+fn dot_inches(block: Block) -> F64 { min(0.14, block.wedge.template.side_in_inches() / 12.0) }
+
+fn badge_pixels(block: Block) -> F64 { min(10.0, 5.0 * block.wedge.template.side_in_inches()) }
 
 // The part of a flaw that's on the cloth, in the page's pixels.
 data Patch { flaw: Flaw, x: F64, y: F64, width: F64, height: F64 }
@@ -163,9 +171,8 @@ fn patch_of(flaw: Flaw, cloth: Cloth) -> Patch? {
 }
 
 // The largest go first and the rings last, so that nothing hides a pinhole.
-fn marked_flaws(layout: Layout) -> List<Html> {
-  cloth = layout.cloth
-  badges = layout.cuts().map(middle_on_page)
+fn marked_flaws(plan: Plan) -> List<Html> {
+  cloth = plan.layout.cloth
   var patches = cloth.flaws.filter_map(each => patch_of(each, cloth))
   patches.sort_by(patch => (-patch.width * patch.height, "{patch.flaw}"))
   hatching: Html = """
@@ -177,8 +184,7 @@ fn marked_flaws(layout: Layout) -> List<Html> {
     """
   var marks: List<Html> = [hatching]
   for patch in patches { marks.push(patch.area()) }
-  for patch in patches { marks.push(patch.label(badges)) }
-  marks + patches.filter_map(patch => patch.ring())
+  marks + flaw_labels(plan, patches) + patches.filter_map(patch => patch.ring())
 }
 
 fn Patch.area(self) -> Html {
@@ -210,24 +216,91 @@ fn Patch.ring(self) -> Html? {
   ring
 }
 
-// The word goes on a flaw that has room for it, or else beside it, clear of the block numbers.
-fn Patch.label_place(self, badges: [Vec2<F64>]) -> Vec2<F64> {
-  middle = vec2(@x + @width / 2.0, @y + @height / 2.0)
-  if @width >= 40.0 and @height >= 20.0 { return middle }
+// Each word takes the first of its places where it hides nothing. If there's none, it's left out.
+fn flaw_labels(plan: Plan, patches: [Patch]) -> List<Html> {
+  var taken = dots_and_numbers(plan), labels = List<Html>()
+  (room, flaws) = (label_room(plan), patches.map(patch => patch.footprint()))
+  for index, patch in patches {
+    nearby = widened(flaws[index], label_reach * 3.0)
+    var others = taken.filter(area => area.meets(nearby))
+    for other, area in flaws {
+      if other != index and area.meets(nearby) { others.push(area) }
+    }
+
+    for place in patch.label_places() {
+      word = around(place, label_reach)
+      fits = room.covers(word.low) and room.covers(word.high)
+      if fits and not others.any(area => area.meets(word)) {
+        taken.push(word)
+        labels.push(patch.label(place))
+        break
+      }
+    }
+  }
+
+  labels
+}
+
+fn widened(area: Area, reach: Vector) -> Area {
+  Area { low: area.low - reach, high: area.high + reach }
+}
+
+fn around(middle: Vector, reach: Vector) -> Area {
+  Area { low: middle - reach, high: middle + reach }
+}
+
+fn dots_and_numbers(plan: Plan) -> List<Area> {
+  var areas = List<Area>()
+  for block in plan.layout.blocks {
+    // Their outlines add half a pixel.
+    (dot, badge) = (dot_inches(block) * pixels_per_inch + 0.5, badge_pixels(block) + 0.5)
+    for index in 0..block.cuts.size {
+      piece = block.piece(index)
+      areas.push(around(on_page(piece.tip), vec2(dot, dot)))
+      areas.push(around(middle_on_page(piece), vec2(badge, badge)))
+    }
+  }
+
+  areas
+}
+
+// The cloth, and as much around it as is clear of the rulers' numbers and the strips' titles.
+fn label_room(plan: Plan) -> Area {
+  end = on_page(Point { x: plan.layout.cloth.width, y: plan.layout.cloth.length })
+  beside = if plan.stack is none { svg.margin } else { label_reach.x }
+  Area { low: vec2(cloth_left - 9.0, cloth_top - 9.0), high: end + vec2(beside, svg.margin) }
+}
+
+// All that's drawn for the flaw, with its outline and any ring.
+fn Patch.footprint(self) -> Area {
+  edge = if @ring_gap() is some(gap) { gap + 2.0 } else { 0.75 }
+  widened(Area { low: vec2(@x, @y), high: vec2(@x + @width, @y + @height) }, vec2(edge, edge))
+}
+
+// The word goes on a flaw that has room for it, or else beside it. It's centered if it can be.
+fn Patch.label_places(self) -> List<Vector> {
+  half = vec2(@width, @height) / 2.0
+  (middle, reach) = (vec2(@x, @y) + half, label_reach + vec2(1.0, 1.0))
+  slides = [0.0, -0.5, 0.5, -1.0, 1.0]
+  var places = List<Vector>()
+  if half.x >= reach.x and half.y >= reach.y {
+    for down in slides {
+      for across in slides { places.push(middle + vec2(across, down).times(half - reach)) }
+    }
+  }
 
   gap = @ring_gap() else 0.0
-  (across, down) = (vec2(@width / 2.0 + gap + 20.0, 0.0), vec2(0.0, @height / 2.0 + gap + 10.0))
-  (first, second) = if @height > @width { (across, down) } else { (down, across) }
-  places = [middle + first, middle - first, middle + second, middle - second]
-  places.first_where(place => badges.all(badge => is_clear_of(place, badge))) else places[0]
+  away = half + reach + vec2(gap, gap)
+  for slide in slides {
+    (across, down) = (vec2(away.x, slide * half.y), vec2(slide * half.x, away.y))
+    (first, second) = if @height > @width { (across, down) } else { (down, across) }
+    places.extend([middle + first, middle - first, middle + second, middle - second])
+  }
+
+  places
 }
 
-fn is_clear_of(label: Vec2<F64>, badge: Vec2<F64>) -> Bool {
-  (label.x - badge.x).abs() >= 26.0 or (label.y - badge.y).abs() >= 16.0
-}
-
-fn Patch.label(self, badges: [Vec2<F64>]) -> Html {
-  place = @label_place(badges)
+fn Patch.label(self, place: Vector) -> Html {
   """
     <g transform="translate({place.x} {place.y})" font-family="sans-serif" font-size="12"
       font-weight="bold" text-anchor="middle"><title>Flaw {@flaw}</title>

@@ -48,7 +48,8 @@ def check(options, flaws):
         for mark in cutting_map.of_tag("circle")
     ]
     assert len(hatched) == len(flaws), command
-    assert len(rings) == 2 * sum(min(flaw[2:]) < 1 / 3 for flaw in flaws), command
+    sizes = [min(width, length, cloth.number("width") - x) for x, _, width, length in flaws]
+    assert len(rings) == 2 * sum(size < 1 / 3 for size in sizes), command
 
     for word, (across, down) in zip(words, owners, strict=True):
         assert all(map(cutting_map.shows, word)), command

@@ -294,7 +294,10 @@ def check_flaws(cutting_map, cuts, cloth, flaws):
         first, _, last, _ = mark.corners()
         middle = (first + last) / 2
         assert cutting_map.top_mark(middle).attributes["fill"] == "url(#flaw)"
-        assert any(
+
+        # There's no room to label a flaw that's inside another.
+        is_inside = sum(bool(other.paint_at(middle)) for other in cutting_map.of_class("flaw")) > 1
+        assert is_inside or any(
             first.real - 30 < label.real < last.real + 30
             and first.imag - 20 < label.imag < last.imag + 20
             and cutting_map.shows(label) for label in labels
