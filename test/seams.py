@@ -1,0 +1,81 @@
+#!/usr/bin/env python3
+"""Runs the built program, and checks in Chromium that no line shows where two repeats meet.
+
+Each print has white shapes on navy. A picture is painted as it is, and then with a white ground, so
+the pixels that change are those where the ground shows. Points are complex numbers.
+"""
+import base64
+import json
+import os
+import pathlib
+import re
+import shutil
+import subprocess
+import sys
+
+from fabric import Fabric
+from pictures import depth, edges
+from viewer import Picture, rotation
+
+NAVY = "#000080"
+BROWSER = shutil.which("chromium") or shutil.which("chromium-browser")
+
+# Lists the pixels that show more of the ground than the one above or to the left.
+FIND_LINES = """
+onload = () => {
+  const [width, height] = [document.images[0].width * zoom | 0, document.images[0].height * zoom | 0];
+  const [navy, white] = [...document.images].map(image => {
+    const canvas = new OffscreenCanvas(width, height).getContext("2d");
+    canvas.scale(zoom, zoom);
+    canvas.drawImage(image, 0, 0);
+    return canvas.getImageData(0, 0, width, height).data;
+  });
+  const ground = at => white[4 * at] - navy[4 * at], found = [];
+  for (let at = width; at < width * height; at++) {
+    if (ground(at) - Math.min(ground(at - 1), ground(at - width)) > 6) {
+      found.push([at % width, at / width | 0]);
+    }
+  }
+  document.body.textContent = JSON.stringify(found);
+};
+"""
+
+
+def lines_in(path, zoom):
+    """Returns the points of the page where Chromium shows an edge of the ground."""
+    svg = pathlib.Path(path).read_bytes()
+    images = "".join(
+        f"<img src='data:image/svg+xml;base64,{base64.b64encode(picture).decode()}'>"
+        for picture in (svg, svg.replace(NAVY.encode(), b"#ffffff"))
+    )
+    page = pathlib.Path("page.html").resolve()
+    page.write_text(f"<script>const zoom = {zoom};{FIND_LINES}</script><body>{images}</body>")
+    command = [BROWSER, "--headless", "--no-sandbox", "--user-data-dir=browser", "--dump-dom"]
+    shown = subprocess.run([*command, page.as_uri()], check=True, capture_output=True, timeout=120)
+    pixels = json.loads(re.search(rb"<body>(.*)</body>", shown.stdout)[1])
+    return [complex(x + 0.5, y + 0.5) / zoom for x, y in pixels]
+
+
+def check(repeat, shape, options, zoom=1):
+    """Wherever either picture shows the ground, the cloth has some within three pixels."""
+    text = f"repeat {repeat}\nground navy\n{shape}\n"
+    pathlib.Path("cloth.print").write_text(text)
+    command = [os.environ["PROGRAM"], "cloth.print", "quilt", *options.split()]
+    subprocess.run(command, check=True, capture_output=True)
+    fabric = Fabric(text)
+    for path, kind in ("quilt/gallery.svg", "piece"), ("quilt/cutting-map.svg", "cloth"):
+        points = lines_in(path, zoom)
+        for mark in Picture(path).of_class(kind):
+            sides = list(edges(mark.corners()))
+            for point in points[::len(points) // 2000 + 1]:
+                if all(depth(point, side) > 1 / zoom for side in sides):
+                    nearby = (point + 3 / zoom * rotation(angle) for angle in range(0, 360, 30))
+                    colors = (fabric.color_at(mark.transform.undo(spot)) for spot in nearby)
+                    assert NAVY in colors, (text, options, zoom, path, point)
+
+
+if not BROWSER:
+    pathlib.Path(os.environ["SKIP_FILE"]).write_text("Chromium isn't installed")
+    sys.exit()
+
+check("6x6 drop 3", "rectangle white at 3,3 size 3x6", "--yards 1 --size 5")
