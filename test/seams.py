@@ -8,6 +8,7 @@ import base64
 import json
 import os
 import pathlib
+import random
 import re
 import shutil
 import subprocess
@@ -74,8 +75,38 @@ def check(repeat, shape, options, zoom=1):
                     assert NAVY in colors, (text, options, zoom, path, point)
 
 
+def draw_prints(rng):
+    """Yields a repeat, and a shape that meets its own copy there, for each way of meeting."""
+    for kind in range(7):
+        width, height = (rng.randrange(100, 600) / 100 for _ in "xy")
+        drop = round(height * rng.choice([0, 0.25, 0.5]), 4)
+        x, y = (rng.choice([0, rng.randrange(300) / 100]) for _ in "xy")
+        across, down = complex(width, drop), height * 1j
+
+        def through(*corners):
+            return "through " + " ".join(f"{x + at.real:.5f},{y + at.imag:.5f}" for at in corners)
+
+        middle = f"at {x + width / 2:.4f},{y + height / 2:.4f}"
+        yield f"{width}x{height} drop {drop}", [
+            f"rectangle #ffffff {middle} size {width}x{height}",
+            f"rectangle #ffffff {middle} size {width}x{0.8 * height:.4f}",
+            f"rectangle #ffffff {middle} size {height}x{0.8 * width:.4f} turn 90",
+            f"polygon #ffffff {through(0, across, across + 0.8 * down, 0.8 * down)}",
+            f"polygon #ffffff {through(0, 0.4 + 0.3j, 0.9, 0.9 + down, 0.4 + 0.3j + down, down)}",
+            f"line #ffffff width {width} {through(0, down)}",
+
+            # It crosses itself, and its halves, which run opposite ways, overlap the next copy's.
+            f"polygon #ffffff {through(0, width, 1.5 * down, width + 1.5 * down)}",
+        ][kind]
+
+
 if not BROWSER:
     pathlib.Path(os.environ["SKIP_FILE"]).write_text("Chromium isn't installed")
     sys.exit()
 
 check("6x6 drop 3", "rectangle white at 3,3 size 3x6", "--yards 1 --size 5")
+
+for seed, zoom in enumerate([1, 1.5, 2]):
+    for repeat, shape in draw_prints(random.Random(seed)):
+        cuts = "--height 4 --stack" if seed % 2 else "--size 5 --samples 20"
+        check(repeat, shape, f"--yards 1-1/2 --width 16 --blocks 2 {cuts}", zoom)
