@@ -49,6 +49,8 @@
   and strips to 0.001 inch.
 - No position and angle is sampled twice. If there are fewer than `--samples`, all are taken.
 - A sampled cut's tip is on an eighth of an inch, measured within the repeat.
+- Neither picture shows a line where a shape meets its own copy. Two different shapes that just meet
+  may still show a faint one.
 - A print with no `ground` is white. Colors have to be opaque.
 - A measurement is at most 250 yards, and a triangle's side is at least 1/4 inch. A shape, or each of
   a flower's petals, may span up to 20 repeats each way. A star or a flower has 3 to 100 points or

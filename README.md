@@ -166,5 +166,7 @@ The rest is only tested:
   gallery is mirrored, and that numbers, colors and scores match everywhere. In each run's first 12
   blocks, it compares the print that's drawn with a separate model of the one that was described,
   and with the listed variety and novelty. It reads the SVG itself, and uses no browser.
+- **No line shows** in either picture where a shape meets its own copy. test/seams.py looks at
+  Chromium's pixels, and is skipped if Chromium isn't installed.
 - **A folder** never holds one plan's gallery and another's map, after two runs at once, a kill, a
   power loss or a failing disk.

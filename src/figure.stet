@@ -111,6 +111,25 @@ fn winding_number(corners: Outline, point: Vector) -> Int {
   count
 }
 
+// This is also true of some polygons that only touch themselves, or have two edges in line.
+pub fn may_cross_itself(corners: Outline) -> Bool {
+  count = corners.size
+  for first in 0..count {
+    for second in first + 2..min(count, first + count - 1) {
+      (a, b) = (corners[first], corners[first + 1])
+      (c, d) = (corners[second], corners[(second + 1) % count])
+      if straddle(a, b, c, d) and straddle(c, d, a, b) { return true }
+    }
+  }
+
+  false
+}
+
+// Whether the first two points are on opposite sides of the line through the others, or on it.
+fn straddle(a: Vector, b: Vector, from: Vector, to: Vector) -> Bool {
+  (to - from).cross(a - from) * (to - from).cross(b - from) <= 0.0
+}
+
 fn distance_to_line(points: Outline, point: Vector) -> F64 {
   var nearest = (point - points[0]).length()
   for index in 1..points.size {

@@ -1,8 +1,9 @@
 // What the gallery and the cutting map are both drawn with. Cloth is drawn in inches.
 import colors { Color }
 import markup
-import ./figure { Outline }
+import ./figure { Outline, Vector }
 import ./geometry { Triangle }
+import ./joining
 import ./length { to_inches }
 import ./print { Print, Shape }
 
@@ -38,10 +39,10 @@ fn pattern(print: Print) -> Html {
   repeat = print.repeat
   (width, height) = (to_inches(repeat.width), to_inches(repeat.height))
   slope = F64(repeat.drop) / F64(repeat.width)
-  var stamps = List<Html>()
-  for stamp in print.stamps_in_first_column(repeat.height + repeat.drop) {
-    (x, y) = (number(stamp.offset.x), number(stamp.offset.y))
-    stamps.push("<g transform='translate({x} {y})'>{draw_shape(print.shapes[stamp.shape])}</g>\n")
+  stamps = print.stamps_in_first_column(repeat.height + repeat.drop)
+  var shapes = List<Html>()
+  for copies in stamps.chunks_by(stamp => stamp.shape) {
+    shapes.append(draw_copies(print.shapes[copies[0].shape], copies.map(stamp => stamp.offset)))
   }
 
   """
@@ -49,26 +50,56 @@ fn pattern(print: Print) -> Html {
       patternTransform="matrix(1 {slope} 0 1 0 0)">
     <rect x="-1" y="-1" width="{width + 2.0}" height="{height + 2.0}" fill="{hex(print.ground)}"/>
     <g transform="matrix(1 -{slope} 0 1 0 0)" stroke-linecap="round" stroke-linejoin="round">
-    {stamps}</g></pattern>
+    {shapes}</g></pattern>
     """
 }
 
-fn draw_shape(shape: Shape) -> Html {
+// A browser smooths each edge, so the ground would show between two copies that meet. They're drawn
+// as one path instead. Ellipses can only meet at a point.
+fn draw_copies(shape: Shape, offsets: [Vector]) -> List<Html> {
   color = hex(shape.color)
   match shape.figure {
-    :ellipse(center, radii, angle) => """
-      <ellipse rx="{number(radii.x)}" ry="{number(radii.y)}" fill="{color}"
-        transform="translate({number(center.x)} {number(center.y)}) rotate({number(angle)})"/>
-      """
-    :polygon(corners) => "<polygon points='{outline(corners)}' fill='{color}'/>"
-    :line(path, width) =>
-      "<polyline points='{outline(path)}' fill='none' stroke='{color}' stroke-width='{width}'/>"
+    :ellipse(center, radii, angle) =>
+      offsets.map(offset => ellipse(center + offset, radii, angle, color))
+    :line(path, width) => [stroked(offsets.map(offset => moved(path, offset)), width, color)]
+    :polygon(corners) => {
+      var paths: List<Html> = [filled(joining.join(corners, offsets), color)]
+
+      // Loops that run opposite ways leave a hole where they overlap in one path. These fill it.
+      if offsets.size > 1 and figure.may_cross_itself(corners) {
+        for offset in offsets { paths.push(filled([moved(corners, offset)], color)) }
+      }
+
+      paths
+    }
   }
 }
 
-fn outline(path: Outline) -> Text {
-  path.map(point => "{number(point.x)},{number(point.y)}").join(" ")
+fn moved(outline: Outline, offset: Vector) -> Outline { outline.map(point => point + offset) }
+
+fn ellipse(center: Vector, radii: Vector, angle: F64, color: Str) -> Html {
+  """
+    <ellipse rx="{number(radii.x)}" ry="{number(radii.y)}" fill="{color}"
+      transform="translate({number(center.x)} {number(center.y)}) rotate({number(angle)})"/>
+
+    """
 }
+
+fn filled(outlines: [Outline], color: Str) -> Html {
+  "<path d='{path_through(outlines)}' fill='{color}'/>\n"
+}
+
+// They're a hair wider, since Chromium leaves specks between two lines whose sides exactly meet.
+fn stroked(lines: [Outline], width: F64, color: Str) -> Html {
+  drawn = number(width + 0.0002)
+  "<path d='{path_through(lines)}' fill='none' stroke='{color}' stroke-width='{drawn}'/>\n"
+}
+
+fn path_through(outlines: [Outline]) -> Text {
+  outlines.map(outline => "M" + outline.map(pair).join(" ")).join("")
+}
+
+fn pair(point: Vector) -> Text { "{number(point.x)},{number(point.y)}" }
 
 pub fn points(triangle: Triangle) -> Text {
   triangle.corners().map(corner => "{to_inches(corner.x)},{to_inches(corner.y)}").join(" ")

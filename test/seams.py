@@ -106,6 +106,9 @@ if not BROWSER:
 
 check("6x6 drop 3", "rectangle white at 3,3 size 3x6", "--yards 1 --size 5")
 
+# Rounding leaves these copies 0.0001 inch apart.
+check("2x2/3 drop 1/3", "polygon white through 0,2/3 1,2/3 1,4/3 0,4/3", "--yards 1 --size 5")
+
 for seed, zoom in enumerate([1, 1.5, 2]):
     for repeat, shape in draw_prints(random.Random(seed)):
         cuts = "--height 4 --stack" if seed % 2 else "--size 5 --samples 20"

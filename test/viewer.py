@@ -10,7 +10,7 @@ import math
 import re
 from xml.etree import ElementTree
 
-SHAPES = {"rect", "circle", "ellipse", "polygon", "polyline", "path", "text"}
+SHAPES = {"rect", "circle", "ellipse", "polygon", "path", "text"}
 ATTRIBUTES = set("""
     class transform x y dy width height cx cy r rx ry points d fill opacity stroke stroke-width
     stroke-opacity stroke-dasharray stroke-linecap stroke-linejoin font-family font-size font-weight
@@ -113,6 +113,9 @@ class Mark:
         corner, size = self.pair("x", "y"), self.pair("width", "height")
         return [corner, corner + size.real, corner + size, corner + size.imag * 1j]
 
+    def subpaths(self):
+        return [points(path) for path in self.attributes["d"].split("M")[1:]]
+
     def corners(self):
         return [self.transform.apply(corner) for corner in self.outline()]
 
@@ -122,12 +125,13 @@ class Mark:
         if float(style.get("fill-opacity", 1)) < 0.5:
             return None
         match self.tag:
-            case "polyline":
-                assert style["fill"] == "none"
+            case "path" if style["fill"] == "none":
                 assert style["stroke-linecap"] == style["stroke-linejoin"] == "round"
-                path = self.outline()
-                distance = min(distance_to_segment(a, b, point) for a, b in zip(path, path[1:]))
+                segments = (ends for path in self.subpaths() for ends in zip(path, path[1:]))
+                distance = min(distance_to_segment(a, b, point) for a, b in segments)
                 return style["stroke"] if distance <= self.number("stroke-width") / 2 else None
+            case "path" if "stroke" not in style:  # The rulers' ticks have one.
+                covers = sum(winding_number(path, point) for path in self.subpaths()) != 0
             case "circle":
                 covers = abs(point - self.pair("cx", "cy")) <= self.number("r")
             case "ellipse":
