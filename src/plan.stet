@@ -23,7 +23,7 @@ const position_step = length.inch / 8
 // A rosette that differs less than this from an earlier block would pass for that block.
 const min_novelty = 0.02
 
-// Mirror images add up their colors in different orders, so equal merits can differ by a rounding.
+// Equal merits can differ by a rounding, if their terms were added up in different orders.
 const tie_tolerance = 1e-9
 
 pub data Request {
@@ -101,6 +101,8 @@ fn sample(print: Print, request: Request) -> List<Candidate> {
   rows = print.repeat.height.ceil_div(position_step)
   var rng = random.new(request.seed), samples = Set<(Int, Point)>()
   while samples.size < min(request.samples, angles * columns * rows) {
+    invariant every taken in samples { taken.0 % request.angle_step == 0 }
+
     angle = rng.below(angles) * request.angle_step
     position = Point { x: rng.below(columns) * position_step, y: rng.below(rows) * position_step }
     _ = samples.add((angle, position))
@@ -141,13 +143,13 @@ pub fn cut_stack(print: Print, stack: Stack, seam: Length) -> Plan {
     invariant every index, block in layout.blocks { stack.has_pile(index, block) }
 
     cuts = stack.cut_pile(pile, seam)
-    choices = cuts.choices()
     rosettes = judged[pile]
     rivals = rosettes.map(rosette => scores_beside(sewn, rosette))
     best = first_of_the_best(rivals)
-    proof any_corner_keeps_pile(stack, pile, cuts, choices[best])
+    chosen = cuts.choices()[best]
+    proof any_corner_keeps_pile(stack, pile, cuts, chosen)
 
-    if not layout.add(choices[best]) { panic("a stack has cuts that break the layout's rules") }
+    if not layout.add(chosen) { panic("a stack has cuts that break the layout's rules") }
     scores.push(rivals[best])
     sewn.push(rosettes[best])
   }
