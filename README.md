@@ -106,7 +106,8 @@ or run off the cloth. A cut may touch a flaw, but takes in none of it, even in i
   cloth's end. If cloth without flaws would take fewer, you're told both: "it takes 3.875 yards to
   cut 24 with these flaws, or 1.875 yards without".
 - **The map** hatches each flaw in red and labels it. A pinhole or a crease also gets a ring. The
-  word "Flaw" never covers another flaw, or a cut's dot or number, and is left out if it has no room.
+  word "Flaw" never covers another flaw, or a cut's dot or number. It's left out if it has no
+  room.
 
 Flaws add little time. Even to find that 250 yards are all flaw, a stack of quarter-inch strips takes
 under 2 seconds.
@@ -139,9 +140,14 @@ one. It's proved that in a plan that passes the check:
 It's also proved that if you put another of a block's corners in the middle, those three rules still
 hold, and its cuts are still unmirrored and have their whole allowance.
 
-The yards that a stack tells you to buy are enough, and an eighth less isn't. That's proved by the
-program's own count of the piles that a length gives. That it counts them correctly, fitting the
-triangles across your width and leaving out just the flawed piles, is only tested.
+Two rules of a stack are proved by the program's own count of the piles that some strips give:
+
+- Asking for more blocks never gives you fewer. If it falls short, no number of strips that fits
+  would give more blocks, and fewer strips would never give as many.
+- Each number of yards that it works out is enough for its cloth, and an eighth less isn't.
+
+That it counts the piles correctly, fitting the triangles across your width and leaving out just the
+flawed ones, is only tested. So is the message that gives the yards with your flaws and without.
 
 The rest is only tested:
 

@@ -24,8 +24,9 @@ BROWSER = shutil.which("chromium") or shutil.which("chromium-browser")
 # Lists the pixels that show more of the ground than the one above or to the left.
 FIND_LINES = """
 onload = () => {
-  const [width, height] = [document.images[0].width * zoom | 0, document.images[0].height * zoom | 0];
-  const [navy, white] = [...document.images].map(image => {
+  const images = [...document.images];
+  const [width, height] = [images[0].width * zoom | 0, images[0].height * zoom | 0];
+  const [navy, white] = images.map(image => {
     const canvas = new OffscreenCanvas(width, height).getContext("2d");
     canvas.scale(zoom, zoom);
     canvas.drawImage(image, 0, 0);
