@@ -140,7 +140,6 @@ pub fn cut_stack(print: Print, stack: Stack, seam: Length) -> Plan {
   for pile in 0..stack.piles() {
     invariant layout.blocks.size == pile
     invariant every block in layout.blocks { block.wedge.template == template }
-    invariant every index, block in layout.blocks { stack.has_pile(index, block) }
 
     cuts = stack.cut_pile(pile, seam)
     rosettes = judged[pile]

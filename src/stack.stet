@@ -85,6 +85,8 @@ fn best_strips(cloth: Cloth, strip_height: Extent, wanted: Count) -> Strips {
   for strips in 1..most_strips(cloth, strip_height) + 1 {
     invariant best < strips and most_piles == piles_in(cloth, strip_height, best)
     invariant most_piles < wanted
+
+    // Of the numbers that have been tried, `best` is the first to give the most piles.
     invariant every fewer in 0..best { piles_in(cloth, strip_height, fewer) < most_piles }
     invariant every tried in 0..strips { piles_in(cloth, strip_height, tried) <= most_piles }
 
@@ -377,7 +379,6 @@ proof fn fewest_strips_decide(cloth: Cloth, strip_height: Extent, wanted: Count,
   }
 
   most = most_strips(piece, strip_height)
-  prove most <= most_strips(bolt, strip_height)
 
   // The piles that a number of strips gives don't depend on how much cloth is left below them.
   prove every strips in 0..=most {
@@ -427,8 +428,6 @@ pub spec fn Stack.has_pile(self, pile: Size, block: Block) -> Bool {
 pub proof fn any_corner_keeps_pile(stack: Stack, pile: Size, block: Block, choice: Block) {
   require stack.has_pile(pile, block), choice.has_cuts_of(block)
   claim stack.has_pile(pile, choice)
-
-  prove every layer, cut in choice.cuts { cut.bounds() == block.cuts[layer].bounds() }
 }
 
 // Returns a pile's six cuts, with their top or bottom corner as the tip.

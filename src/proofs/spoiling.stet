@@ -36,13 +36,7 @@ proof fn tip_follows_half_sides(width: Size, height: Extent, half_sides: Size) {
   claim if half_sides <= half_sides_in(width, height) { tip <= width } else { tip >= width }
 
   (reach, fall) = ((3 * width * width).isqrt(), half_sides * height)
-  if half_sides <= half_sides_in(width, height) {
-    prove fall <= reach
-    prove fall * fall <= 3 * width * width
-  } else {
-    prove fall > reach
-    prove fall * fall > 3 * width * width
-  }
+  if half_sides <= half_sides_in(width, height) { prove fall <= reach } else { prove fall > reach }
 }
 
 proof fn level_cut_is_not_spared(flaw: Flaw, cut: Triangle) {
