@@ -111,10 +111,12 @@ fn layers_and_strips(stacked: Stack) -> List<Html> {
   var strips = List<Html>(), layers = List<Html>()
   for layer in 0..stack.layers {
     top = stacked.layer_top(layer)
-    layers.push(Band.layer.draw(layer, stacked.cloth, top, stacked.layer_end(layer)))
+    layers.push(Band.layer.draw(layer, stacked.setup.cloth, top, stacked.layer_end(layer)))
     for strip in 0..stacked.strips {
       end = top + stacked.strip_end(strip)
-      strips.push(Band.strip.draw(strip, stacked.cloth, end - stacked.strip_height, end))
+      strips.push(
+        Band.strip.draw(strip, stacked.setup.cloth, end - stacked.setup.strip_height, end)
+      )
     }
   }
 

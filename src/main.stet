@@ -11,7 +11,7 @@ import ./plan { AngleStep, Plan, Request, SampleCount }
 import ./print { Print }
 import ./print_file
 import ./report
-import ./stack { Stack }
+import ./stack { Setup, Stack }
 import ./wedge { Template, TriangleSize }
 
 // Finds where to cut kaleidoscope blocks from the fabric that PRINT describes, and saves
@@ -81,7 +81,11 @@ fn Options.make_plan(self, print: Print) -> Plan {
       flaws: @flaws,
     }
 
-    plan.cut_stack(print, Stack(cloth, height.length, @blocks), @seam.length)
+    plan.cut_stack(
+      print,
+      Stack(Setup { cloth, strip_height: height.length }, @blocks),
+      @seam.length,
+    )
   } else {
     plan.make(print, @request())
   }
@@ -100,8 +104,9 @@ spec fn Options.are_met_by(self, chosen: Plan) -> Bool {
     and 1 <= layout.blocks.size <= @blocks
     and @stack == (chosen.stack is not none)
     and (if chosen.stack is some(stacked) {
-      stacked == Stack(layout.cloth, stacked.strip_height, @blocks)
-        and @height?.length == stacked.strip_height
+      stacked == Stack(stacked.setup, @blocks)
+        and stacked.setup.cloth == layout.cloth
+        and @height?.length == stacked.setup.strip_height
         and layout.blocks.size == stacked.piles()
         and every pile, block in layout.blocks { stacked.has_pile(pile, block) }
     })

@@ -128,15 +128,15 @@ fn discount_likeness(edit candidates: List<Candidate>, chosen: Rosette) {
 }
 
 pub fn cut_stack(print: Print, stack: Stack, seam: Length) -> Plan {
-  claim result.layout.cloth == stack.cloth and result.layout.blocks.size == stack.piles()
-  claim result.template.size == :height(stack.strip_height) and result.template.seam == seam
+  claim result.layout.cloth == stack.setup.cloth and result.layout.blocks.size == stack.piles()
+  claim result.template.size == :height(stack.setup.strip_height) and result.template.seam == seam
   claim every block in result.layout.blocks { block.wedge.template == result.template }
   claim result.stack == stack
   claim every pile, block in result.layout.blocks { stack.has_pile(pile, block) }
 
-  template = Template { size: :height(stack.strip_height), seam }
+  template = Template { size: :height(stack.setup.strip_height), seam }
   judged = judge_corners(print, stack, seam)
-  var layout = Layout(stack.cloth), scores = List<Scores>(), sewn = List<Rosette>()
+  var layout = Layout(stack.setup.cloth), scores = List<Scores>(), sewn = List<Rosette>()
   for pile in 0..stack.piles() {
     invariant layout.blocks.size == pile
     invariant every block in layout.blocks { block.wedge.template == template }

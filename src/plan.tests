@@ -2,6 +2,7 @@ import vectors { Vec2, vec2 }
 import ./geometry { Triangle }
 import ./length { inch, yard }
 import ./print_file
+import ./stack { Setup }
 
 const night_garden: Str = embed "../prints/night-garden.print"
 
@@ -193,7 +194,7 @@ test "on any cloth, a block's cuts match, and no two share any area" (seed: u32)
 
 fn stacked_plan(print: Print, blocks: Count) -> Plan {
   cloth = Cloth { width: 12 * inch, length: 4 * yard, repeat: print.repeat }
-  cut_stack(print, Stack(cloth, 4 * inch, blocks), inch / 4)
+  cut_stack(print, Stack(Setup { cloth, strip_height: 4 * inch }, blocks), inch / 4)
 }
 
 fn tip_corners(plan: Plan) -> List<wedge.TipCorner> {

@@ -1,6 +1,6 @@
 // A plan in words: the cutting list, and the phrases that the pictures share with it.
 import ./geometry { Point, Triangle }
-import ./layout { Block, Cloth, Count, cuts_per_block }
+import ./layout { Block, Count, cuts_per_block }
 import ./length { Inches }
 import ./plan { Plan, Scores }
 import ./stack { Stack }
@@ -38,7 +38,7 @@ fn stacked_cuts(plan: Plan, stacked: Stack) -> Text {
 }
 
 pub fn pile(stacked: Stack, index: Size, block: Block) -> Text {
-  stack.Place { strip, triangle } = stacked.places[index]
+  stack.PilePlace { strip, triangle } = stacked.places[index]
   "strip {strip + 1}, triangle {triangle + 1}, {tip_corner(block)}"
 }
 
@@ -61,9 +61,8 @@ pub fn shortfall(plan: Plan, wanted: Count) -> Text {
 
 // Returns none if no length would be enough, because the cloth is too narrow.
 fn yards_to_buy(stacked: Stack, wanted: Count) -> Text? {
-  (cloth, height) = (stacked.cloth, stacked.strip_height)
-  flawed = try yardage(stack.need(cloth, height, wanted))
-  sound = try yardage(stack.need(Cloth { ..cloth, flaws: [] }, height, wanted))
+  flawed = try yardage(stack.need(stacked.setup, wanted))
+  sound = try yardage(stack.need(stacked.setup.without_flaws(), wanted))
   advice = "it takes {flawed} to cut {wanted}"
   if sound == flawed { advice } else { "{advice} with these flaws, or {sound} without" }
 }

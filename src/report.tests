@@ -2,9 +2,10 @@ import colors
 import random
 import ./flaw { Flaw }
 import ./layout { Block, Cloth, Layout }
-import ./length { Extent, inch, longest, yard }
+import ./length { inch, longest, yard }
 import ./print { Print }
 import ./repeat { Repeat }
+import ./stack { Setup }
 import ./wedge { Template }
 
 test "each block is listed with its own angle and scores, and dropped rosettes are counted" {
@@ -27,9 +28,10 @@ test "each block is listed with its own angle and scores, and dropped rosettes a
 }
 
 // Buys an eighth more each time, until a stack gives every block.
-fn least_to_buy(cloth: Cloth, height: Extent, wanted: Count) -> Text {
+fn least_to_buy(setup: Setup, wanted: Count) -> Text {
   for eighths in 1..=8 * longest / yard {
-    if Stack(Cloth { ..cloth, length: eighths * yard / 8 }, height, wanted).piles() == wanted {
+    cloth = Cloth { ..setup.cloth, length: eighths * yard / 8 }
+    if Stack(Setup { ..setup, cloth }, wanted).piles() == wanted {
       return if eighths == 8 { "1 yard" } else { "{F64(eighths) / 8.0} yards" }
     }
   }
@@ -48,12 +50,13 @@ test "she's told the least to buy, of cloth with her flaws and of cloth without"
 
   repeat = Repeat { width: inch, height: rng.between(1, 13) * inch }
   cloth = Cloth { width: rng.between(8, 20) * inch, length: rng.between(1, yard), repeat, flaws }
-  (height, wanted) = (rng.between(16, 40) * inch / 8, rng.between(1, 12))
-  stacked = Stack(cloth, height, wanted)
+  setup = Setup { cloth, strip_height: rng.between(16, 40) * inch / 8 }
+  wanted = rng.between(1, 12)
+  stacked = Stack(setup, wanted)
   if stacked.piles() == wanted { return }
 
-  flawed = least_to_buy(cloth, height, wanted)
-  sound = least_to_buy(Cloth { ..cloth, flaws: [] }, height, wanted)
+  flawed = least_to_buy(setup, wanted)
+  sound = least_to_buy(Setup { ..setup, cloth: Cloth { ..cloth, flaws: [] } }, wanted)
   ending = if sound == flawed { "" } else { " with these flaws, or {sound} without" }
   short = plan.cut_stack(Print(repeat, colors.rgb(0, 0, 0), []), stacked, inch / 4)
   expect shortfall(short, wanted).cut(':').1 == " it takes {flawed} to cut {wanted}{ending}"

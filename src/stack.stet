@@ -14,83 +14,78 @@ const eighth_of_a_yard = length.yard / 8
 // A number of strips. Each takes at least one unit of the cloth's length.
 pub type Strips = Int where 0 <= it <= length.longest
 
+// All that's settled about a stack before its number of strips is.
+pub data Setup { cloth: Cloth, strip_height: Extent }
+
 // Layers, strips, triangles and piles are counted from 0.
-pub data Place { strip: Size, triangle: Size }
+pub data PilePlace { strip: Size, triangle: Size }
 
 pub type Stack {
-  pub readonly cloth: Cloth,
-  pub readonly strip_height: Extent,
+  pub readonly setup: Setup,
   pub readonly strips: Strips,
-  pub readonly places: List<Place>,  // Where each pile is. One with a flaw in it is left out.
+  pub readonly places: List<PilePlace>,  // Where each pile is. One with a flaw in it is left out.
 }
   claim every place in @places { place.strip < @strips }
-  claim @places.size <= @strips * piles_across(@cloth.width, @strip_height)
-  claim @strips * @strip_height <= @cloth.length
-    and length_used(@cloth, @strips * @strip_height) <= @cloth.length
+  claim @places.size <= @strips * @setup.piles_across()
+  claim @setup.fits(@strips)
 
 // Takes the fewest strips that give the piles that are wanted, or else that give the most piles.
-pub fn Stack.new(cloth: Cloth, strip_height: Extent, wanted: Count) -> Stack {
-  claim result.cloth == cloth and result.strip_height == strip_height and result.piles() <= wanted
-  claim (result.piles() == wanted) == can_supply(cloth, strip_height, wanted)
+pub fn Stack.new(setup: Setup, wanted: Count) -> Stack {
+  claim result.setup == setup and result.piles() <= wanted
+  claim (result.piles() == wanted) == can_supply(setup, wanted)
 
   // No number of strips that fits would give more, and no fewer would give as many.
-  claim every strips in 0..=most_strips(cloth, strip_height) {
-    min(piles_in(cloth, strip_height, strips), wanted) <= result.piles()
+  claim every strips in 0..=setup.most_strips() {
+    min(piles_in(setup, strips), wanted) <= result.piles()
   }
 
-  claim every fewer in 0..result.strips { piles_in(cloth, strip_height, fewer) < result.piles() }
+  claim every fewer in 0..result.strips { piles_in(setup, fewer) < result.piles() }
 
-  if piles_across(cloth.width, strip_height) == 0 {
-    return Stack { cloth, strip_height, strips: 0, places: [] }
-  }
+  if setup.piles_across() == 0 { return Stack { setup, strips: 0, places: [] } }
 
-  strips = best_strips(cloth, strip_height, wanted)
-  places = Grid(cloth, strip_height, strips).usable_places(cloth.flaws, wanted)
-  Stack { cloth, strip_height, strips, places }
+  strips = best_strips(setup, wanted)
+  places = KnifeLines(setup, strips).usable_places(setup.cloth.flaws, wanted)
+  Stack { setup, strips, places }
 }
 
-pub proof fn asking_for_more_loses_nothing(cloth: Cloth, height: Extent, few: Count, many: Count) {
+pub proof fn asking_for_more_loses_nothing(setup: Setup, few: Count, many: Count) {
   require few <= many
 
-  claim if Stack(cloth, height, few) returns small {
-    if Stack(cloth, height, many) returns large { large.piles() >= small.piles() }
+  claim if Stack(setup, few) returns small {
+    if Stack(setup, many) returns large { large.piles() >= small.piles() }
   }
 }
 
-spec fn can_supply(cloth: Cloth, strip_height: Extent, wanted: Count) -> Bool {
-  any strips in 0..=most_strips(cloth, strip_height) {
-    gives_enough(cloth, strip_height, strips, wanted)
-  }
+spec fn can_supply(setup: Setup, wanted: Count) -> Bool {
+  any strips in 0..=setup.most_strips() { gives_enough(setup, strips, wanted) }
 }
 
-spec fn gives_enough(cloth: Cloth, strip_height: Extent, strips: Strips, wanted: Count) -> Bool {
-  piles_in(cloth, strip_height, strips) >= wanted
+spec fn gives_enough(setup: Setup, strips: Strips, wanted: Count) -> Bool {
+  piles_in(setup, strips) >= wanted
 }
 
-spec fn piles_in(cloth: Cloth, strip_height: Extent, strips: Strips) -> Int {
-  Grid(cloth, strip_height, strips).usable_above(cloth.flaws, strips)
+spec fn piles_in(setup: Setup, strips: Strips) -> Int {
+  KnifeLines(setup, strips).usable_above(setup.cloth.flaws, strips)
 }
 
 // Another strip can lengthen the layers, and bring a flaw under other piles. So more strips may
 // give fewer piles, and each number has to be tried.
-fn best_strips(cloth: Cloth, strip_height: Extent, wanted: Count) -> Strips {
-  spec given = min(piles_in(cloth, strip_height, result), wanted)
-  claim result <= most_strips(cloth, strip_height)
-  claim every fewer in 0..result { piles_in(cloth, strip_height, fewer) < given }
-  claim every other in 0..=most_strips(cloth, strip_height) {
-    min(piles_in(cloth, strip_height, other), wanted) <= given
-  }
+fn best_strips(setup: Setup, wanted: Count) -> Strips {
+  spec given = min(piles_in(setup, result), wanted)
+  claim result <= setup.most_strips()
+  claim every fewer in 0..result { piles_in(setup, fewer) < given }
+  claim every other in 0..=setup.most_strips() { min(piles_in(setup, other), wanted) <= given }
 
   var best: Strips = 0, most_piles = 0
-  for strips in 1..most_strips(cloth, strip_height) + 1 {
-    invariant best < strips and most_piles == piles_in(cloth, strip_height, best)
+  for strips in 1..setup.most_strips() + 1 {
+    invariant best < strips and most_piles == piles_in(setup, best)
     invariant most_piles < wanted
 
     // Of the numbers that have been tried, `best` is the first to give the most piles.
-    invariant every fewer in 0..best { piles_in(cloth, strip_height, fewer) < most_piles }
-    invariant every tried in 0..strips { piles_in(cloth, strip_height, tried) <= most_piles }
+    invariant every fewer in 0..best { piles_in(setup, fewer) < most_piles }
+    invariant every tried in 0..strips { piles_in(setup, tried) <= most_piles }
 
-    piles = Grid(cloth, strip_height, strips).count_usable(cloth.flaws)
+    piles = KnifeLines(setup, strips).count_usable(setup.cloth.flaws)
     if piles >= wanted { return strips }
     if piles > most_piles {
       best = strips
@@ -102,71 +97,77 @@ fn best_strips(cloth: Cloth, strip_height: Extent, wanted: Count) -> Strips {
 }
 
 // Returns none if no number of strips that fits gives all of the piles.
-fn fewest_strips(cloth: Cloth, strip_height: Extent, wanted: Count) -> Strips? {
-  spec most = most_strips(cloth, strip_height)
-  claim if result is some(found) {
-    0 < found <= most and gives_enough(cloth, strip_height, found, wanted)
-  }
+fn fewest_strips(setup: Setup, wanted: Count) -> Strips? {
+  spec most = setup.most_strips()
+  claim if result is some(found) { 0 < found <= most and gives_enough(setup, found, wanted) }
 
-  claim every fewer in 0..(result else most + 1) {
-    not gives_enough(cloth, strip_height, fewer, wanted)
-  }
+  claim every fewer in 0..(result else most + 1) { not gives_enough(setup, fewer, wanted) }
 
-  across = piles_across(cloth.width, strip_height)
-  for strips in wanted.ceil_div(across)..=most_strips(cloth, strip_height) {
-    if Grid(cloth, strip_height, strips).count_usable(cloth.flaws) >= wanted { return strips }
+  across = setup.piles_across()
+  for strips in wanted.ceil_div(across)..=setup.most_strips() {
+    if KnifeLines(setup, strips).count_usable(setup.cloth.flaws) >= wanted { return strips }
   }
 
   none
 }
 
-fn most_strips(cloth: Cloth, strip_height: Extent) -> Strips {
-  claim fits(cloth, result * strip_height)
-  claim every more in result + 1..=cloth.length { not fits(cloth, more * strip_height) }
+fn Setup.most_strips(self) -> Strips {
+  claim @fits(result)
+  claim every more in result + 1..=@cloth.length { not @fits(more) }
 
-  var strips = cloth.length / strip_height
-  while length_used(cloth, strips * strip_height) > cloth.length { strips -= 1 }
+  var strips = @cloth.length / @strip_height
+  while @length_used(strips) > @cloth.length { strips -= 1 }
   strips
 }
 
 // The first triangle takes two half sides, and each of the others one more.
-fn piles_across(width: Extent, strip_height: Extent) -> Size {
-  max(half_sides_in(width, strip_height) - 1, 0)
-}
+fn Setup.piles_across(self) -> Size { max(half_sides_in(@cloth.width, @strip_height) - 1, 0) }
 
 // A half side is the height over √3.
 fn half_sides_in(width: Size, strip_height: Extent) -> Size {
   (3 * width * width).isqrt() / strip_height
 }
 
-// `depth` is the height of all of a layer's strips together.
-fn whole_repeats(cloth: Cloth, depth: Size) -> Int { depth.round_up(cloth.repeat.height) }
+// A layer has the fewest whole repeats that hold its strips.
+fn Setup.layer_length(self, strips: Strips) -> Int {
+  (strips * @strip_height).round_up(@cloth.repeat.height)
+}
 
 // Nothing has to line up below the last layer, so it ends with its strips.
-fn length_used(cloth: Cloth, depth: Length) -> Int {
-  (layers - 1) * whole_repeats(cloth, depth) + depth
+fn Setup.length_used(self, strips: Strips) -> Int {
+  (layers - 1) * @layer_length(strips) + strips * @strip_height
 }
 
-spec fn fits(cloth: Cloth, depth: Int) -> Bool {
-  0 <= depth <= cloth.length and length_used(cloth, depth) <= cloth.length
+spec fn Setup.fits(self, strips: Int) -> Bool {
+  0 <= strips * @strip_height <= @cloth.length and @length_used(strips) <= @cloth.length
 }
+
+pub fn Setup.with_length(self, length: Extent) -> Setup {
+  Setup { ..self, cloth: Cloth { ..@cloth, length } }
+}
+
+pub fn Setup.without_flaws(self) -> Setup { Setup { ..self, cloth: Cloth { ..@cloth, flaws: [] } } }
 
 // Where the triangles fall if the cloth is cut into this many strips, whatever its flaws.
-data Grid { strips: Strips, across: Size, strip_height: Extent, layer_length: Size }
+data KnifeLines { strips: Strips, across: Size, strip_height: Extent, layer_length: Size }
 
-fn Grid.new(cloth: Cloth, strip_height: Extent, strips: Strips) -> Grid {
-  across = piles_across(cloth.width, strip_height)
-  Grid { strips, across, strip_height, layer_length: whole_repeats(cloth, strips * strip_height) }
+fn KnifeLines.new(setup: Setup, strips: Strips) -> KnifeLines {
+  KnifeLines {
+    strips,
+    across: setup.piles_across(),
+    strip_height: setup.strip_height,
+    layer_length: setup.layer_length(strips),
+  }
 }
 
-fn Place.points_up(self) -> Bool { @triangle % 2 == 0 }
+fn PilePlace.points_up(self) -> Bool { @triangle % 2 == 0 }
 
-fn Grid.strip_top(self, strip: Strips, layer: Size) -> Int {
+fn KnifeLines.strip_top(self, strip: Strips, layer: Size) -> Int {
   layer * @layer_length + strip * @strip_height
 }
 
 // Each tip is measured from the left edge, so that rounding doesn't add up along the strip.
-fn Grid.tip(self, place: Place, layer: Size) -> Point {
+fn KnifeLines.tip(self, place: PilePlace, layer: Size) -> Point {
   top = @strip_top(place.strip, layer)
   Point {
     x: wedge.slant((place.triangle + 1) * @strip_height),
@@ -174,11 +175,11 @@ fn Grid.tip(self, place: Place, layer: Size) -> Point {
   }
 }
 
-fn Grid.cut(self, place: Place, layer: Size) -> Triangle {
+fn KnifeLines.cut(self, place: PilePlace, layer: Size) -> Triangle {
   wedge.strip_cut(@strip_height, place.points_up()).moved(@tip(place, layer))
 }
 
-fn Grid.is_usable(self, flaws: [Flaw], place: Place) -> Bool {
+fn KnifeLines.is_usable(self, flaws: [Flaw], place: PilePlace) -> Bool {
   claim result == every layer in 0..layers { flaw.all_spare(flaws, @cut(place, layer)) }
   claim if flaws.is_empty() { result }
   claim every each in flaws {
@@ -201,12 +202,12 @@ fn Grid.is_usable(self, flaws: [Flaw], place: Place) -> Bool {
   true
 }
 
-fn Grid.flaws_in(self, flaws: [Flaw], strip: Strips) -> List<Flaw> {
+fn KnifeLines.flaws_in(self, flaws: [Flaw], strip: Strips) -> List<Flaw> {
   flaws.filter(each => @is_in_strip(each, strip))
 }
 
 // Whether the flaw reaches into the strip, in any layer.
-fn Grid.is_in_strip(self, flaw: Flaw, strip: Strips) -> Bool {
+fn KnifeLines.is_in_strip(self, flaw: Flaw, strip: Strips) -> Bool {
   for layer in 0..layers {
     if @is_in_layer(flaw, strip, layer) { return true }
   }
@@ -214,13 +215,13 @@ fn Grid.is_in_strip(self, flaw: Flaw, strip: Strips) -> Bool {
   false
 }
 
-fn Grid.is_in_layer(self, flaw: Flaw, strip: Strips, layer: Size) -> Bool {
+fn KnifeLines.is_in_layer(self, flaw: Flaw, strip: Strips, layer: Size) -> Bool {
   top = @strip_top(strip, layer)
   flaw.down < top + @strip_height and top < flaw.bounds().bottom
 }
 
 // Counts the usable piles in the strips above this one.
-spec fn Grid.usable_above(self, flaws: [Flaw], strip: Strips) -> Int {
+spec fn KnifeLines.usable_above(self, flaws: [Flaw], strip: Strips) -> Int {
   claim 0 <= result <= strip * @across
 
   if strip == 0 { return 0 }
@@ -228,16 +229,16 @@ spec fn Grid.usable_above(self, flaws: [Flaw], strip: Strips) -> Int {
 }
 
 // Counts the usable piles in a strip, to the left of this triangle.
-spec fn Grid.usable_before(self, flaws: [Flaw], strip: Strips, triangle: Size) -> Int {
+spec fn KnifeLines.usable_before(self, flaws: [Flaw], strip: Strips, triangle: Size) -> Int {
   claim 0 <= result <= triangle
   claim if flaws.is_empty() { result == triangle }
 
   if triangle == 0 { return 0 }
-  counts = flaws.is_empty() or @is_usable(flaws, Place { strip, triangle: triangle - 1 })
+  counts = flaws.is_empty() or @is_usable(flaws, PilePlace { strip, triangle: triangle - 1 })
   @usable_before(flaws, strip, triangle - 1) + if counts { 1 } else { 0 }
 }
 
-fn Grid.count_usable(self, flaws: [Flaw]) -> Size {
+fn KnifeLines.count_usable(self, flaws: [Flaw]) -> Size {
   claim result == @usable_above(flaws, @strips)
 
   var count = 0
@@ -255,7 +256,7 @@ fn Grid.count_usable(self, flaws: [Flaw]) -> Size {
       invariant triangle <= @across
       invariant count == @usable_above(flaws, strip) + @usable_before(nearby, strip, triangle)
 
-      place = Place { strip, triangle }
+      place = PilePlace { strip, triangle }
       if @is_usable(nearby, place) {
         count += 1
         triangle += 1
@@ -270,7 +271,7 @@ fn Grid.count_usable(self, flaws: [Flaw]) -> Size {
 
 // Returns the next triangle that's worth trying, so that a wide flaw takes no longer than a speck.
 // A cut is as tall as its strip at its tip, so a flaw spoils each one whose tip it's in line with.
-fn Grid.past_spoiled(self, nearby: [Flaw], spoiled: Place) -> Size {
+fn KnifeLines.past_spoiled(self, nearby: [Flaw], spoiled: PilePlace) -> Size {
   spec strip = spoiled.strip
 
   proved require spoiled.triangle < @across, strip < @strips
@@ -291,11 +292,11 @@ fn Grid.past_spoiled(self, nearby: [Flaw], spoiled: Place) -> Size {
   next
 }
 
-fn Grid.usable_places(self, flaws: [Flaw], wanted: Count) -> List<Place> {
+fn KnifeLines.usable_places(self, flaws: [Flaw], wanted: Count) -> List<PilePlace> {
   claim result.size == min(wanted, @usable_above(flaws, @strips))
   claim every place in result { place.strip < @strips }
 
-  var places = List<Place>()
+  var places = List<PilePlace>()
   for strip in 0..@strips {
     invariant places.size == @usable_above(flaws, strip) and places.size < wanted
     invariant every place in places { place.strip < @strips }
@@ -306,7 +307,7 @@ fn Grid.usable_places(self, flaws: [Flaw], wanted: Count) -> List<Place> {
       invariant places.size < wanted
       invariant every place in places { place.strip < @strips }
 
-      place = Place { strip, triangle }
+      place = PilePlace { strip, triangle }
       if @is_usable(nearby, place) { places.push(place) }
       if places.size == wanted {
         // Stopping here can't miss anything, since the rest would only add to the count.
@@ -320,41 +321,48 @@ fn Grid.usable_places(self, flaws: [Flaw], wanted: Count) -> List<Place> {
   places
 }
 
-proof fn later_triangles_only_add(grid: Grid, flaws: [Flaw], strip: Strips, from: Size, to: Size) {
+proof fn later_triangles_only_add(
+  lines: KnifeLines,
+  flaws: [Flaw],
+  strip: Strips,
+  from: Size,
+  to: Size,
+) {
   require from <= to
-  claim grid.usable_before(flaws, strip, from) <= grid.usable_before(flaws, strip, to)
+  claim lines.usable_before(flaws, strip, from) <= lines.usable_before(flaws, strip, to)
 
-  if from < to { later_triangles_only_add(grid, flaws, strip, from, to - 1) }
+  if from < to { later_triangles_only_add(lines, flaws, strip, from, to - 1) }
 }
 
-proof fn later_strips_only_add(grid: Grid, flaws: [Flaw], from: Strips, to: Strips) {
+proof fn later_strips_only_add(lines: KnifeLines, flaws: [Flaw], from: Strips, to: Strips) {
   require from <= to
-  claim grid.usable_above(flaws, from) <= grid.usable_above(flaws, to)
+  claim lines.usable_above(flaws, from) <= lines.usable_above(flaws, to)
 
-  if from < to { later_strips_only_add(grid, flaws, from, to - 1) }
+  if from < to { later_strips_only_add(lines, flaws, from, to - 1) }
 }
 
 pub type Need = wider_cloth | yards(Yards) | more_than_longest
 
 // Returns what it would take for cloth of this width and repeat, with these flaws, to supply all of
 // the piles.
-pub fn need(cloth: Cloth, strip_height: Extent, wanted: Count) -> Need {
-  claim (result is :wider_cloth) == (piles_across(cloth.width, strip_height) == 0)
+pub fn need(setup: Setup, wanted: Count) -> Need {
+  claim (result is :wider_cloth) == (setup.piles_across() == 0)
 
-  if piles_across(cloth.width, strip_height) == 0 { return :wider_cloth }
+  if setup.piles_across() == 0 { return :wider_cloth }
 
-  longest = Cloth { ..cloth, length: length.longest }
-  strips = fewest_strips(longest, strip_height, wanted) else return :more_than_longest
-  :yards(Yards { length: length_used(cloth, strips * strip_height).round_up(eighth_of_a_yard) })
+  strips = fewest_strips(setup.with_length(length.longest), wanted) else return :more_than_longest
+  :yards(Yards { length: setup.length_used(strips).round_up(eighth_of_a_yard) })
 }
 
 // Whatever whole number of eighths she buys, she gets all her blocks exactly if it's at least what
 // she was told to buy.
-pub proof fn need_is_exact(cloth: Cloth, strip_height: Extent, wanted: Count, bought: Extent) {
+pub proof fn need_is_exact(setup: Setup, wanted: Count, bought: Extent) {
+  spec piece = Setup { ..setup, cloth: Cloth { ..setup.cloth, length: bought } }
+
   require 8 * bought % length.yard == 0
 
-  claim if Stack(Cloth { ..cloth, length: bought }, strip_height, wanted) returns stack {
-    if need(cloth, strip_height, wanted) returns answer {
+  claim if Stack(piece, wanted) returns stack {
+    if need(setup, wanted) returns answer {
       match answer {
         :yards(told) => told.length > 0
           and 8 * told.length % length.yard == 0
@@ -365,46 +373,38 @@ pub proof fn need_is_exact(cloth: Cloth, strip_height: Extent, wanted: Count, bo
     }
   }
 
-  fewest_strips_decide(cloth, strip_height, wanted, bought)
+  fewest_strips_decide(setup, wanted, bought)
 }
 
 // A piece gives every pile exactly if it holds the fewest strips that would on the longest cloth.
-proof fn fewest_strips_decide(cloth: Cloth, strip_height: Extent, wanted: Count, bought: Extent) {
-  spec piece = Cloth { ..cloth, length: bought }
-  spec bolt = Cloth { ..cloth, length: length.longest }
+proof fn fewest_strips_decide(setup: Setup, wanted: Count, bought: Extent) {
+  spec piece = setup.with_length(bought)
+  spec bolt = setup.with_length(length.longest)
 
-  claim if fewest_strips(bolt, strip_height, wanted) returns found {
-    can_supply(piece, strip_height, wanted)
-      == (found is some(fewest) and length_used(cloth, fewest * strip_height) <= bought)
+  claim if fewest_strips(bolt, wanted) returns found {
+    can_supply(piece, wanted) == (found is some(fewest) and setup.length_used(fewest) <= bought)
   }
 
-  most = most_strips(piece, strip_height)
+  most = piece.most_strips()
 
   // The piles that a number of strips gives don't depend on how much cloth is left below them.
   prove every strips in 0..=most {
-    gives_enough(piece, strip_height, strips, wanted)
-      == gives_enough(bolt, strip_height, strips, wanted)
+    gives_enough(piece, strips, wanted) == gives_enough(bolt, strips, wanted)
   }
 
-  if fewest_strips(bolt, strip_height, wanted) returns found {
-    if found is some(fewest) { prove (fewest <= most) == fits(piece, fewest * strip_height) }
+  if fewest_strips(bolt, wanted) returns found {
+    if found is some(fewest) { prove (fewest <= most) == piece.fits(fewest) }
   }
 }
 
-pub fn Stack.layer_top(self, layer: Size) -> Int {
-  layer * whole_repeats(@cloth, @strips * @strip_height)
-}
+pub fn Stack.layer_top(self, layer: Size) -> Int { layer * @setup.layer_length(@strips) }
 
 pub fn Stack.layer_end(self, layer: Size) -> Int {
-  if layer == layers - 1 {
-    length_used(@cloth, @strips * @strip_height)
-  } else {
-    @layer_top(layer + 1)
-  }
+  if layer == layers - 1 { @setup.length_used(@strips) } else { @layer_top(layer + 1) }
 }
 
 // This is measured from the top of a layer.
-pub fn Stack.strip_end(self, strip: Size) -> Int { (strip + 1) * @strip_height }
+pub fn Stack.strip_end(self, strip: Size) -> Int { (strip + 1) * @setup.strip_height }
 
 pub fn Stack.piles(self) -> Size { @places.size }
 
@@ -419,9 +419,9 @@ pub spec fn Stack.has_pile(self, pile: Size, block: Block) -> Bool {
     bounds = cut.bounds()
     bounds.left == first.left
       and bounds.bottom == @layer_top(layer) + @strip_end(strip)
-      and bounds.top == bounds.bottom - @strip_height
+      and bounds.top == bounds.bottom - @setup.strip_height
       and @layer_top(layer) <= bounds.top
-      and bounds.bottom <= @layer_end(layer) <= @cloth.length
+      and bounds.bottom <= @layer_end(layer) <= @setup.cloth.length
   }
 }
 
@@ -435,7 +435,7 @@ pub fn Stack.cut_pile(self, pile: Size, seam: Length) -> Block {
   require pile < @piles()
   claim @has_pile(pile, result)
 
-  (grid, place) = (Grid(@cloth, @strip_height, @strips), @places[pile])
-  tips = List.filled_by(layers, layer => grid.tip(place, layer))
-  Block(Wedge.from_strip(@strip_height, seam, place.points_up()), tips)
+  (lines, place) = (KnifeLines(@setup, @strips), @places[pile])
+  tips = List.filled_by(layers, layer => lines.tip(place, layer))
+  Block(Wedge.from_strip(@setup.strip_height, seam, place.points_up()), tips)
 }

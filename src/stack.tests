@@ -9,62 +9,67 @@ const four_yards = Cloth {
   repeat: Repeat { width: 24 * inch, height: 24 * inch },
 }
 
+fn strips_of(cloth: Cloth, strip_height: Extent) -> Setup { Setup { cloth, strip_height } }
+
 test "four yards of a 24-inch repeat give 108 blocks" {
-  stack = Stack(four_yards, 37_500, each(108, 109, Int.max_value()))
+  stack = Stack(strips_of(four_yards, 37_500), each(108, 109, Int.max_value()))
   expect stack.strips == 6 and stack.piles() == 108
 }
 
 test "an exact fit in length fits" {
-  expect Stack(Cloth { ..four_yards, length: 1_237_500 }, 37_500, 1).piles() == 1
-  expect Stack(Cloth { ..four_yards, length: 1_237_499 }, 37_500, 1).piles() == 0
+  expect Stack(strips_of(Cloth { ..four_yards, length: 1_237_500 }, 37_500), 1).piles() == 1
+  expect Stack(strips_of(Cloth { ..four_yards, length: 1_237_499 }, 37_500), 1).piles() == 0
 }
 
 test "exactly 250 yards can be bought, and no more" {
   cloth = Cloth { ..four_yards, width: 5 * inch, repeat: Repeat { width: inch, height: inch } }
-  expect need(cloth, 4 * inch, 375) == :yards(Yards { length: 250 * yard })
-  expect need(cloth, 4 * inch, each(376, Int.max_value())) == :more_than_longest
+  setup = strips_of(cloth, 4 * inch)
+  expect need(setup, 375) == :yards(Yards { length: 250 * yard })
+  expect need(setup, each(376, Int.max_value())) == :more_than_longest
 }
 
 // A half side is 0.57735 inch. Steps of 0.5773 or 0.5774 would gain or lose a triangle.
 test "rounding doesn't add up across the widest cloth" {
-  stack = Stack(Cloth { ..four_yards, width: longest, length: 121 * inch }, inch, 20_000)
+  stack = Stack(strips_of(Cloth { ..four_yards, width: longest, length: 121 * inch }, inch), 20_000)
   expect stack.piles() == 15_587
   expect stack.cut_pile(15_586, inch / 4).cuts[0].bounds().right == 89_997_359
 }
 
 // Each strip has two triangles, and a layer is one repeat long for each strip.
-fn narrow_cloth(yards: Int, flaw: Str) -> Cloth {
+fn narrow_cloth(yards: Int, flaw: Str) -> Setup {
   repeat = Repeat { width: 4 * inch, height: 4 * inch }
   flaws = [Flaw.read(flaw) else panic("this is a flaw")]
-  Cloth { width: 8 * inch, length: yards * yard, repeat, flaws }
+  strips_of(Cloth { width: 8 * inch, length: yards * yard, repeat, flaws }, 4 * inch)
 }
 
 test "a flaw in any one layer costs the pile, and its neighbor keeps its place" {
-  stack = Stack(narrow_cloth(1, "2,{each(0..6) * 4 + 3},1/8x1/8"), 4 * inch, 1)
-  expect stack.strips == 1 and stack.places == [Place { strip: 0, triangle: 1 }]
+  stack = Stack(narrow_cloth(1, "2,{each(0..6) * 4 + 3},1/8x1/8"), 1)
+  expect stack.strips == 1 and stack.places == [PilePlace { strip: 0, triangle: 1 }]
 }
 
 test "a strip is added for a lost pile, and the longer layers decide what's lost" {
-  stack = Stack(narrow_cloth(2, "2,7,1/8x1/8"), 4 * inch, 2)
+  stack = Stack(narrow_cloth(2, "2,7,1/8x1/8"), 2)
   expect stack.strips == 2
-  expect stack.places == [Place { strip: 0, triangle: 0 }, Place { strip: 0, triangle: 1 }]
+  expect stack.places == [PilePlace { strip: 0, triangle: 0 }, PilePlace { strip: 0, triangle: 1 }]
 }
 
 test "the fewest strips are found, though more would give fewer piles" {
-  cloth = narrow_cloth(4, "0,48,8x9000")
-  expect Stack(cloth, 4 * inch, 4).strips == 2
-  expect need(cloth, 4 * inch, 4) == :yards(Yards { length: 11 * yard / 8 })
+  setup = narrow_cloth(4, "0,48,8x9000")
+  expect Stack(setup, 4).strips == 2
+  expect need(setup, 4) == :yards(Yards { length: 11 * yard / 8 })
 
-  short = Stack(cloth, 4 * inch, 5)
+  short = Stack(setup, 5)
   expect short.strips == 2 and short.piles() == 4
-  expect need(cloth, 4 * inch, 5) == :more_than_longest
+  expect need(setup, 5) == :more_than_longest
 }
 
 test "the yards to buy allow for a flaw past the cloth's end" {
-  expect need(narrow_cloth(1, "0,40,8x1"), 4 * inch, 4) == :yards(Yards { length: 2 * yard })
+  expect need(narrow_cloth(1, "0,40,8x1"), 4) == :yards(Yards { length: 2 * yard })
 }
 
 data Order { cloth: Cloth, height: Extent, seam: Length, wanted: Count }
+
+fn Order.setup(self) -> Setup { strips_of(@cloth, @height) }
 
 // Lengths in eighths make exact fits common, and finer ones try the rounding.
 fn draw_order(seed: u32, flaw_count: Size = 0) -> Order {
@@ -115,17 +120,17 @@ fn model_cut(top: Int, height: Int, triangle: Int) -> Triangle {
 }
 
 // Cuts one triangle at a time, as a quilter would, and throws away each pile with a flaw in it.
-fn model_places(order: Order, strips: Int) -> List<Place> {
+fn model_places(order: Order, strips: Int) -> List<PilePlace> {
   side = F64(order.height) / F64(0.75).sqrt()
   tops = [0] + model_layer_ends(order, strips)[..5]
-  var places = List<Place>()
+  var places = List<PilePlace>()
   for strip in 0..strips {
     var triangle = 0
     while places.size < order.wanted
         and F64(triangle) * side / 2.0 + side <= F64(order.cloth.width) {
       cuts = tops.map(top => model_cut(top + strip * order.height, order.height, triangle))
       if cuts.all(cut => order.cloth.flaws.all(each => each.spares(cut))) {
-        places.push(Place { strip, triangle })
+        places.push(PilePlace { strip, triangle })
       }
 
       triangle += 1
@@ -147,19 +152,19 @@ fn model_strips(order: Order) -> Int {
 
 test "a stack has the layers, strips and piles that the model cuts" (seed: u32) {
   order = draw_order(seed, flaw_count: each(0, 1, 5))
-  (stack, strips) = (Stack(order.cloth, order.height, order.wanted), model_strips(order))
+  (stack, strips) = (Stack(order.setup(), order.wanted), model_strips(order))
   expect stack.strips == strips and stack.places == model_places(order, strips)
   expect List.filled_by(6, layer => stack.layer_end(layer)) == model_layer_ends(order, stack.strips)
 }
 
 test "every number of strips is soon tried, on the largest cloth that's nearly all flaw" {
-  cloth = Cloth { ..narrow_cloth(250, "0,48,9000x9000"), width: longest }
-  expect Stack(cloth, 4 * inch, Int.max_value()).strips == 2
+  cloth = Cloth { ..narrow_cloth(250, "0,48,9000x9000").cloth, width: longest }
+  expect Stack(strips_of(cloth, 4 * inch), Int.max_value()).strips == 2
 }
 
 test "a flawed stack's piles pass the layout's check with any corners" (seed: u32) {
   order = draw_order(seed, flaw_count: 5)
-  stack = Stack(order.cloth, order.height, order.wanted)
+  stack = Stack(order.setup(), order.wanted)
   var layout = Layout(order.cloth), rng = random.new(seed)
   for index in 0..stack.piles() {
     expect layout.add(stack.cut_pile(index, order.seam).choices()[rng.below(3)])
@@ -168,7 +173,7 @@ test "a flawed stack's piles pass the layout's check with any corners" (seed: u3
 
 test "piles start at the left edge, share knife lines, and fit with any corners" (seed: u32) {
   order = draw_order(seed)
-  stack = Stack(order.cloth, order.height, order.wanted)
+  stack = Stack(order.setup(), order.wanted)
   var layout = Layout(order.cloth), rng = random.new(seed)
   for index in 0..stack.piles() {
     pile = stack.cut_pile(index, order.seam)
@@ -186,12 +191,16 @@ test "piles start at the left edge, share knife lines, and fit with any corners"
 }
 
 fn Order.piles_from(self, length: Int) -> Int {
-  if length == 0 { 0 } else { Stack(Cloth { ..@cloth, length }, @height, @wanted).piles() }
+  if length == 0 {
+    0
+  } else {
+    Stack(strips_of(Cloth { ..@cloth, length }, @height), @wanted).piles()
+  }
 }
 
 test "the yards to buy are enough, and an eighth less isn't" (seed: u32) {
   order = Order { ..draw_order(seed, flaw_count: each(0, 5)), wanted: each(1, 12, 3_000) }
-  match need(order.cloth, order.height, order.wanted) {
+  match need(order.setup(), order.wanted) {
     :yards(yards) => {
       expect yards.length % 45_000 == 0
       expect order.piles_from(yards.length) == order.wanted

@@ -1,28 +1,28 @@
 // Why a count of piles can skip the triangles whose tips are in line with a flaw in their strip.
 part of stack
 
-spec fn Grid.is_in_line(self, flaw: Flaw, place: Place) -> Bool {
+spec fn KnifeLines.is_in_line(self, flaw: Flaw, place: PilePlace) -> Bool {
   flaw.across <= @tip(place, 0).x <= flaw.bounds().right
 }
 
 proof fn tips_in_line_add_nothing(
-  grid: Grid,
+  lines: KnifeLines,
   flaws: [Flaw],
   flaw: Flaw,
   strip: Strips,
   from: Size,
   to: Size,
 ) {
-  spec height = grid.strip_height
+  spec height = lines.strip_height
 
-  require flaws.has(flaw), grid.is_in_strip(flaw, strip)
+  require flaws.has(flaw), lines.is_in_strip(flaw, strip)
   require half_sides_in(flaw.across, height) <= from <= to
   require to <= half_sides_in(flaw.bounds().right, height)
 
-  claim grid.usable_before(flaws, strip, to) == grid.usable_before(flaws, strip, from)
+  claim lines.usable_before(flaws, strip, to) == lines.usable_before(flaws, strip, from)
 
   if from < to {
-    tips_in_line_add_nothing(grid, flaws, flaw, strip, from, to - 1)
+    tips_in_line_add_nothing(lines, flaws, flaw, strip, from, to - 1)
     tip_follows_half_sides(flaw.across, height, to)
     tip_follows_half_sides(flaw.bounds().right, height, to)
   }
