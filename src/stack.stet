@@ -43,7 +43,7 @@ pub fn Stack.new(setup: Setup, wanted: Count) -> Stack {
 
   if setup.piles_across() == 0 { return Stack { setup, strips: 0, places: [] } }
 
-  strips = best_strips(setup, wanted)
+  strips = best_strips(setup, wanted, from: 1).strips
   places = KnifeLines(setup, strips).usable_places(setup.cloth.flaws, wanted)
   Stack { setup, strips, places }
 }
@@ -68,29 +68,34 @@ spec fn piles_in(setup: Setup, strips: Strips) -> Int {
   KnifeLines(setup, strips).usable_above(setup.cloth.flaws, strips)
 }
 
-// Another strip can lengthen the layers, and bring a flaw under other piles. So more strips may
-// give fewer piles, and each number has to be tried.
-fn best_strips(setup: Setup, wanted: Count) -> Strips {
-  spec given = min(piles_in(setup, result), wanted)
-  claim result <= setup.most_strips()
-  claim every fewer in 0..result { piles_in(setup, fewer) < given }
-  claim every other in 0..=setup.most_strips() { min(piles_in(setup, other), wanted) <= given }
+// A number of strips, and the usable piles that it gives.
+data Supply { strips: Strips, piles: Size }
 
-  var best: Strips = 0, most_piles = 0
-  for strips in 1..setup.most_strips() + 1 {
-    invariant best < strips and most_piles == piles_in(setup, best)
-    invariant most_piles < wanted
+// Of the numbers of strips that fit, starting at `from`, finds the first that gives the piles that
+// are wanted, or else the first that gives the most. Another strip can lengthen the layers, and
+// bring a flaw under other piles. So more strips may give fewer piles, and each has to be tried.
+fn best_strips(setup: Setup, wanted: Count, from: Count) -> Supply {
+  spec given = min(result.piles, wanted)
+  claim result.strips <= setup.most_strips() and result.piles == piles_in(setup, result.strips)
+  claim every fewer in from..result.strips { piles_in(setup, fewer) < given }
+  claim every other in from..=setup.most_strips() { min(piles_in(setup, other), wanted) <= given }
+
+  // No strip is cut for nothing.
+  claim result.strips == 0 or result.piles > 0
+
+  var best = Supply { strips: 0, piles: 0 }
+  for strips in from..setup.most_strips() + 1 {
+    invariant best.strips < strips and best.strips <= setup.most_strips()
+    invariant best.piles == piles_in(setup, best.strips) and best.piles < wanted
+    invariant best.strips == 0 or best.piles > 0
 
     // Of the numbers that have been tried, `best` is the first to give the most piles.
-    invariant every fewer in 0..best { piles_in(setup, fewer) < most_piles }
-    invariant every tried in 0..strips { piles_in(setup, tried) <= most_piles }
+    invariant every fewer in from..best.strips { piles_in(setup, fewer) < best.piles }
+    invariant every tried in from..strips { piles_in(setup, tried) <= best.piles }
 
     piles = KnifeLines(setup, strips).count_usable(setup.cloth.flaws)
-    if piles >= wanted { return strips }
-    if piles > most_piles {
-      best = strips
-      most_piles = piles
-    }
+    if piles >= wanted { return Supply { strips, piles } }
+    if piles > best.piles { best = Supply { strips, piles } }
   }
 
   best
@@ -100,15 +105,11 @@ fn best_strips(setup: Setup, wanted: Count) -> Strips {
 fn fewest_strips(setup: Setup, wanted: Count) -> Strips? {
   spec most = setup.most_strips()
   claim if result is some(found) { 0 < found <= most and gives_enough(setup, found, wanted) }
-
   claim every fewer in 0..(result else most + 1) { not gives_enough(setup, fewer, wanted) }
 
-  across = setup.piles_across()
-  for strips in wanted.ceil_div(across)..=setup.most_strips() {
-    if KnifeLines(setup, strips).count_usable(setup.cloth.flaws) >= wanted { return strips }
-  }
-
-  none
+  // Fewer strips than this would fall short even without flaws.
+  best = best_strips(setup, wanted, from: wanted.ceil_div(setup.piles_across()))
+  if best.piles >= wanted { best.strips } else { none }
 }
 
 fn Setup.most_strips(self) -> Strips {
