@@ -189,14 +189,7 @@ fn KnifeLines.is_usable(self, flaws: [Flaw], place: PilePlace) -> Bool {
 
   for layer in 0..layers {
     cut = @cut(place, layer)
-    prove every each in flaws {
-      if @is_in_layer(each, place.strip, layer) and @is_in_line(each, place) {
-        not each.spares(cut)
-      }
-    } by {
-      level_cut_is_not_spared(each, cut)
-    }
-
+    proof level_cut_is_not_spared(flaws, cut)
     if not flaw.all_spare(flaws, cut) { return false }
   }
 
@@ -252,22 +245,45 @@ fn KnifeLines.count_usable(self, flaws: [Flaw]) -> Size {
       continue
     }
 
-    var triangle: Size = 0
+    var triangle = @next_usable(nearby, strip, 0)
     while triangle < @across {
       invariant triangle <= @across
       invariant count == @usable_above(flaws, strip) + @usable_before(nearby, strip, triangle)
+      invariant @stops_at(nearby, strip, triangle)
 
-      place = PilePlace { strip, triangle }
-      if @is_usable(nearby, place) {
-        count += 1
-        triangle += 1
-      } else {
-        triangle = @past_spoiled(nearby, place)
-      }
+      count += 1
+      triangle = @next_usable(nearby, strip, triangle + 1)
     }
   }
 
   count
+}
+
+// The triangle is one that counts, or else it's the end of the strip.
+spec fn KnifeLines.stops_at(self, flaws: [Flaw], strip: Strips, triangle: Size) -> Bool {
+  triangle == @across
+    or @usable_before(flaws, strip, triangle + 1) == @usable_before(flaws, strip, triangle) + 1
+}
+
+// Returns the strip's first usable triangle from this one on, or `across` if there's none.
+fn KnifeLines.next_usable(self, nearby: [Flaw], strip: Strips, from: Size) -> Size {
+  proved require from <= @across, strip < @strips
+  proved require every flaw in nearby { @is_in_strip(flaw, strip) }
+
+  claim from <= result <= @across and @stops_at(nearby, strip, result)
+  claim @usable_before(nearby, strip, result) == @usable_before(nearby, strip, from)
+
+  var triangle = from
+  while triangle < @across {
+    invariant from <= triangle <= @across
+    invariant @usable_before(nearby, strip, triangle) == @usable_before(nearby, strip, from)
+
+    place = PilePlace { strip, triangle }
+    if @is_usable(nearby, place) { break }
+    triangle = @past_spoiled(nearby, place)
+  }
+
+  triangle
 }
 
 // Returns the next triangle that's worth trying, so that a wide flaw takes no longer than a speck.
@@ -303,19 +319,22 @@ fn KnifeLines.usable_places(self, flaws: [Flaw], wanted: Count) -> List<PilePlac
     invariant every place in places { place.strip < @strips }
 
     nearby = @flaws_in(flaws, strip)
-    for triangle in 0..@across {
+    var triangle = @next_usable(nearby, strip, 0)
+    while triangle < @across {
+      invariant triangle <= @across and @stops_at(nearby, strip, triangle)
       invariant places.size == @usable_above(flaws, strip) + @usable_before(nearby, strip, triangle)
       invariant places.size < wanted
       invariant every place in places { place.strip < @strips }
 
-      place = PilePlace { strip, triangle }
-      if @is_usable(nearby, place) { places.push(place) }
+      places.push(PilePlace { strip, triangle })
       if places.size == wanted {
         // Stopping here can't miss anything, since the rest would only add to the count.
         proof later_triangles_only_add(self, nearby, strip, triangle + 1, @across)
         proof later_strips_only_add(self, flaws, strip + 1, @strips)
         return places
       }
+
+      triangle = @next_usable(nearby, strip, triangle + 1)
     }
   }
 

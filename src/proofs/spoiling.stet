@@ -39,15 +39,17 @@ proof fn tip_follows_half_sides(width: Size, height: Extent, half_sides: Size) {
   if half_sides <= half_sides_in(width, height) { prove fall <= reach } else { prove fall > reach }
 }
 
-proof fn level_cut_is_not_spared(flaw: Flaw, cut: Triangle) {
-  spec area = flaw.bounds()
+proof fn level_cut_is_not_spared(flaws: [Flaw], cut: Triangle) {
   spec reach = cut.bounds()
 
   require cut.second.y == cut.third.y, cut.second.x + cut.third.x == 2 * cut.tip.x
 
-  claim if area.left <= cut.tip.x <= area.right
-      and area.top < reach.bottom
-      and reach.top < area.bottom {
-    not flaw.spares(cut)
+  claim every flaw in flaws {
+    area = flaw.bounds()
+    if area.left <= cut.tip.x <= area.right
+        and area.top < reach.bottom
+        and reach.top < area.bottom {
+      not flaw.spares(cut)
+    }
   }
 }
