@@ -5,6 +5,7 @@ import ./length { Inches }
 import ./plan { Plan, Scores }
 import ./stack { Stack }
 import ./wedge { Wedge }
+import ./yardage
 
 pub fn cutting_list(plan: Plan) -> Text {
   cuts = if plan.stack is some(stacked) { stacked_cuts(plan, stacked) } else { single_cuts(plan) }
@@ -61,13 +62,13 @@ pub fn shortfall(plan: Plan, wanted: Count) -> Text {
 
 // Returns none if no length would be enough, because the cloth is too narrow.
 fn yards_to_buy(stacked: Stack, wanted: Count) -> Text? {
-  flawed = try yardage(stack.need(stacked.setup, wanted))
-  sound = try yardage(stack.need(stacked.setup.without_flaws(), wanted))
+  flawed = try in_yards(yardage.need(stacked.setup, wanted))
+  sound = try in_yards(yardage.need(stacked.setup.without_flaws(), wanted))
   advice = "it takes {flawed} to cut {wanted}"
   if sound == flawed { advice } else { "{advice} with these flaws, or {sound} without" }
 }
 
-fn yardage(need: stack.Need) -> Text? {
+fn in_yards(need: yardage.Need) -> Text? {
   match need {
     :wider_cloth => none
     :yards(yards) => if yards.length == length.yard { "1 yard" } else { "{yards} yards" }

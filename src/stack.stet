@@ -4,12 +4,10 @@ part proofs/spoiling
 import ./flaw { Flaw }
 import ./geometry { Point, Triangle }
 import ./layout { Block, Cloth, Count, cuts_per_block }
-import ./length { Extent, Length, Yards }
+import ./length { Extent, Length }
 import ./wedge { Wedge }
 
 pub const layers = cuts_per_block
-
-const eighth_of_a_yard = length.yard / 8
 
 // A number of strips. Each takes at least one unit of the cloth's length.
 pub type Strips = Int where 0 <= it <= length.longest
@@ -56,25 +54,25 @@ pub proof fn asking_for_more_loses_nothing(setup: Setup, few: Count, many: Count
   }
 }
 
-spec fn can_supply(setup: Setup, wanted: Count) -> Bool {
+pub spec fn can_supply(setup: Setup, wanted: Count) -> Bool {
   any strips in 0..=setup.most_strips() { gives_enough(setup, strips, wanted) }
 }
 
-spec fn gives_enough(setup: Setup, strips: Strips, wanted: Count) -> Bool {
+pub spec fn gives_enough(setup: Setup, strips: Strips, wanted: Count) -> Bool {
   piles_in(setup, strips) >= wanted
 }
 
-spec fn piles_in(setup: Setup, strips: Strips) -> Int {
+pub spec fn piles_in(setup: Setup, strips: Strips) -> Int {
   KnifeLines(setup, strips).usable_above(setup.cloth.flaws, strips)
 }
 
 // A number of strips, and the usable piles that it gives.
-data Supply { strips: Strips, piles: Size }
+pub data Supply { strips: Strips, piles: Size }
 
 // Of the numbers of strips that fit, starting at `from`, finds the first that gives the piles that
 // are wanted, or else the first that gives the most. Another strip can lengthen the layers, and
 // bring a flaw under other piles. So more strips may give fewer piles, and each has to be tried.
-fn best_strips(setup: Setup, wanted: Count, from: Count) -> Supply {
+pub fn best_strips(setup: Setup, wanted: Count, from: Count) -> Supply {
   spec given = min(result.piles, wanted)
   claim result.strips <= setup.most_strips() and result.piles == piles_in(setup, result.strips)
   claim every fewer in from..result.strips { piles_in(setup, fewer) < given }
@@ -101,18 +99,7 @@ fn best_strips(setup: Setup, wanted: Count, from: Count) -> Supply {
   best
 }
 
-// Returns none if no number of strips that fits gives all of the piles.
-fn fewest_strips(setup: Setup, wanted: Count) -> Strips? {
-  spec most = setup.most_strips()
-  claim if result is some(found) { 0 < found <= most and gives_enough(setup, found, wanted) }
-  claim every fewer in 0..(result else most + 1) { not gives_enough(setup, fewer, wanted) }
-
-  // Fewer strips than this would fall short even without flaws.
-  best = best_strips(setup, wanted, from: wanted.ceil_div(setup.piles_across()))
-  if best.piles >= wanted { best.strips } else { none }
-}
-
-fn Setup.most_strips(self) -> Strips {
+pub fn Setup.most_strips(self) -> Strips {
   claim @fits(result)
   claim every more in result + 1..=@cloth.length { not @fits(more) }
 
@@ -122,7 +109,7 @@ fn Setup.most_strips(self) -> Strips {
 }
 
 // The first triangle takes two half sides, and each of the others one more.
-fn Setup.piles_across(self) -> Size { max(half_sides_in(@cloth.width, @strip_height) - 1, 0) }
+pub fn Setup.piles_across(self) -> Size { max(half_sides_in(@cloth.width, @strip_height) - 1, 0) }
 
 // A half side is the height over √3.
 fn half_sides_in(width: Size, strip_height: Extent) -> Size {
@@ -135,11 +122,11 @@ fn Setup.layer_length(self, strips: Strips) -> Int {
 }
 
 // Nothing has to line up below the last layer, so it ends with its strips.
-fn Setup.length_used(self, strips: Strips) -> Int {
+pub fn Setup.length_used(self, strips: Strips) -> Int {
   (layers - 1) * @layer_length(strips) + strips * @strip_height
 }
 
-spec fn Setup.fits(self, strips: Int) -> Bool {
+pub spec fn Setup.fits(self, strips: Int) -> Bool {
   0 <= strips * @strip_height <= @cloth.length and @length_used(strips) <= @cloth.length
 }
 
@@ -359,62 +346,6 @@ proof fn later_strips_only_add(lines: KnifeLines, flaws: [Flaw], from: Strips, t
   claim lines.usable_above(flaws, from) <= lines.usable_above(flaws, to)
 
   if from < to { later_strips_only_add(lines, flaws, from, to - 1) }
-}
-
-pub type Need = wider_cloth | yards(Yards) | more_than_longest
-
-// Returns what it would take for cloth of this width and repeat, with these flaws, to supply all of
-// the piles.
-pub fn need(setup: Setup, wanted: Count) -> Need {
-  claim (result is :wider_cloth) == (setup.piles_across() == 0)
-
-  if setup.piles_across() == 0 { return :wider_cloth }
-
-  strips = fewest_strips(setup.with_length(length.longest), wanted) else return :more_than_longest
-  :yards(Yards { length: setup.length_used(strips).round_up(eighth_of_a_yard) })
-}
-
-// Whatever whole number of eighths she buys, she gets all her blocks exactly if it's at least what
-// she was told to buy.
-pub proof fn need_is_exact(setup: Setup, wanted: Count, bought: Extent) {
-  spec piece = Setup { ..setup, cloth: Cloth { ..setup.cloth, length: bought } }
-
-  require 8 * bought % length.yard == 0
-
-  claim if Stack(piece, wanted) returns stack {
-    if need(setup, wanted) returns answer {
-      match answer {
-        :yards(told) => told.length > 0
-          and 8 * told.length % length.yard == 0
-          and (stack.piles() == wanted) == (bought >= told.length)
-        :more_than_longest => stack.piles() < wanted
-        :wider_cloth => stack.piles() == 0
-      }
-    }
-  }
-
-  fewest_strips_decide(setup, wanted, bought)
-}
-
-// A piece gives every pile exactly if it holds the fewest strips that would on the longest cloth.
-proof fn fewest_strips_decide(setup: Setup, wanted: Count, bought: Extent) {
-  spec piece = setup.with_length(bought)
-  spec bolt = setup.with_length(length.longest)
-
-  claim if fewest_strips(bolt, wanted) returns found {
-    can_supply(piece, wanted) == (found is some(fewest) and setup.length_used(fewest) <= bought)
-  }
-
-  most = piece.most_strips()
-
-  // The piles that a number of strips gives don't depend on how much cloth is left below them.
-  prove every strips in 0..=most {
-    gives_enough(piece, strips, wanted) == gives_enough(bolt, strips, wanted)
-  }
-
-  if fewest_strips(bolt, wanted) returns found {
-    if found is some(fewest) { prove (fewest <= most) == piece.fits(fewest) }
-  }
 }
 
 pub fn Stack.layer_top(self, layer: Size) -> Int { layer * @setup.layer_length(@strips) }

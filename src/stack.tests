@@ -1,7 +1,8 @@
 import random
 import ./layout { Layout }
-import ./length { inch, longest, yard }
+import ./length { Yards, inch, longest, yard }
 import ./repeat { Repeat }
+import ./yardage { need }
 
 const four_yards = Cloth {
   width: 42 * inch,
