@@ -4,6 +4,7 @@ import vectors { vec2 }
 import ./figure { Area, Vector }
 import ./flaw { Flaw }
 import ./geometry { Point, Triangle }
+import ./knife_lines
 import ./layout { Block, Cloth }
 import ./length { inch, to_inches }
 import ./plan { Plan }
@@ -109,7 +110,7 @@ fn ruler_label(inches: Int, x: F64, y: F64) -> Html {
 
 fn layers_and_strips(stacked: Stack) -> List<Html> {
   var strips = List<Html>(), layers = List<Html>()
-  for layer in 0..stack.layers {
+  for layer in 0..knife_lines.layers {
     top = stacked.layer_top(layer)
     layers.push(Band.layer.draw(layer, stacked.setup.cloth, top, stacked.layer_end(layer)))
     for strip in 0..stacked.strips {

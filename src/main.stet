@@ -5,13 +5,14 @@ import system
 import ./cutting_map
 import ./flaw { Flaw }
 import ./gallery
+import ./knife_lines { Setup }
 import ./layout { Cloth, Count }
 import ./length { Inches, Yards, inch }
 import ./plan { AngleStep, Plan, Request, SampleCount }
 import ./print { Print }
 import ./print_file
 import ./report
-import ./stack { Setup, Stack }
+import ./stack { Stack }
 import ./wedge { Template, TriangleSize }
 
 // Finds where to cut kaleidoscope blocks from the fabric that PRINT describes, and saves

@@ -1,8 +1,8 @@
 import vectors { Vec2, vec2 }
 import ./geometry { Triangle }
+import ./knife_lines { Setup }
 import ./length { inch, yard }
 import ./print_file
-import ./stack { Setup }
 
 const night_garden: Str = embed "../prints/night-garden.print"
 

@@ -1,5 +1,6 @@
 // A plan in words: the cutting list, and the phrases that the pictures share with it.
 import ./geometry { Point, Triangle }
+import ./knife_lines
 import ./layout { Block, Count, cuts_per_block }
 import ./length { Inches }
 import ./plan { Plan, Scores }
@@ -27,7 +28,7 @@ fn single_cuts(plan: Plan) -> Text {
 }
 
 fn stacked_cuts(plan: Plan, stacked: Stack) -> Text {
-  layer_ends = List.filled_by(stack.layers, layer => length.format(stacked.layer_end(layer)))
+  layer_ends = List.filled_by(knife_lines.layers, layer => length.format(stacked.layer_end(layer)))
   strip_ends = List.filled_by(stacked.strips, strip => length.format(stacked.strip_end(strip)))
   var text = "Layers end at {layer_ends.join(", ")} in. Stack them right side up, tops together.\n"
   text.add("Strips end at {strip_ends.join(", ")} in.\n\n")
@@ -39,7 +40,7 @@ fn stacked_cuts(plan: Plan, stacked: Stack) -> Text {
 }
 
 pub fn pile(stacked: Stack, index: Size, block: Block) -> Text {
-  stack.PilePlace { strip, triangle } = stacked.places[index]
+  knife_lines.PilePlace { strip, triangle } = stacked.places[index]
   "strip {strip + 1}, triangle {triangle + 1}, {tip_corner(block)}"
 }
 

@@ -1,11 +1,11 @@
 import colors
 import random
 import ./flaw { Flaw }
+import ./knife_lines { Setup }
 import ./layout { Block, Cloth, Layout }
 import ./length { inch, longest, yard }
 import ./print { Print }
 import ./repeat { Repeat }
-import ./stack { Setup }
 import ./wedge { Template }
 
 test "each block is listed with its own angle and scores, and dropped rosettes are counted" {

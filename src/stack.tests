@@ -1,6 +1,9 @@
+// These also test the knife lines, the count of piles and the yards, by the stacks that they give.
 import random
-import ./layout { Layout }
-import ./length { Yards, inch, longest, yard }
+import ./flaw { Flaw }
+import ./geometry { Point, Triangle }
+import ./layout { Cloth, Layout }
+import ./length { Extent, Yards, inch, longest, yard }
 import ./repeat { Repeat }
 import ./yardage { need }
 

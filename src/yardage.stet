@@ -1,9 +1,11 @@
 // Works out how much cloth a quilter would have to buy for a stack to give all of her blocks.
 part proofs/fewest_strips
 
+import ./knife_lines { Setup, Strips }
 import ./layout { Cloth, Count }
 import ./length { Extent, Yards }
-import ./stack { Setup, Stack, Strips, best_strips, can_supply, gives_enough }
+import ./piles { best_strips, can_supply, gives_enough }
+import ./stack { Stack }
 
 const eighth_of_a_yard = length.yard / 8
 
