@@ -74,13 +74,13 @@ fn count_usable(lines: KnifeLines, flaws: [Flaw]) -> Size {
       continue
     }
 
-    var triangle = strip.next_usable(0)
-    while triangle < lines.across {
-      invariant triangle <= lines.across and strip.stops_at(triangle)
-      invariant count == usable_above(lines, flaws, index) + strip.usable_before(triangle)
+    var from: Size = 0
+    while strip.next_usable(from) is some(triangle) {
+      invariant from <= lines.across
+      invariant count == usable_above(lines, flaws, index) + strip.usable_before(from)
 
       count += 1
-      triangle = strip.next_usable(triangle + 1)
+      from = triangle + 1
     }
   }
 
@@ -98,10 +98,10 @@ pub fn usable_places(lines: KnifeLines, flaws: [Flaw], wanted: Count) -> List<Pi
     invariant every place in places { place.strip < lines.strips }
 
     strip = Strip(lines, flaws, index)
-    var triangle = strip.next_usable(0)
-    while triangle < lines.across {
-      invariant triangle <= lines.across and strip.stops_at(triangle)
-      invariant places.size == usable_above(lines, flaws, index) + strip.usable_before(triangle)
+    var from: Size = 0
+    while strip.next_usable(from) is some(triangle) {
+      invariant from <= lines.across
+      invariant places.size == usable_above(lines, flaws, index) + strip.usable_before(from)
       invariant places.size < wanted
       invariant every place in places { place.strip < lines.strips }
 
@@ -113,7 +113,7 @@ pub fn usable_places(lines: KnifeLines, flaws: [Flaw], wanted: Count) -> List<Pi
         return places
       }
 
-      triangle = strip.next_usable(triangle + 1)
+      from = triangle + 1
     }
   }
 
@@ -166,23 +166,26 @@ spec fn Strip.usable_before(self, triangle: Size) -> Int {
   @usable_before(triangle - 1) + if counts { 1 } else { 0 }
 }
 
-// Returns the first usable triangle from this one on, or the end of the strip if there's none.
-fn Strip.next_usable(self, from: Size) -> Size {
+// Returns the first usable triangle from this one on. It's inline because a search for the best
+// number of strips can call it tens of millions of times.
+inline fn Strip.next_usable(self, from: Size) -> Size? {
   proved require from <= @lines.across, @index < @lines.strips
 
-  claim from <= result <= @lines.across and @stops_at(result)
-  claim @usable_before(result) == @usable_before(from)
+  claim match result {
+    some(found) => found < @lines.across and @usable_before(found + 1) == @usable_before(from) + 1
+    none => @usable_before(@lines.across) == @usable_before(from)
+  }
 
   var triangle = from
   while triangle < @lines.across {
-    invariant from <= triangle <= @lines.across
+    invariant triangle <= @lines.across
     invariant @usable_before(triangle) == @usable_before(from)
 
-    if @is_usable(triangle) { break }
+    if @is_usable(triangle) { return triangle }
     triangle = @past_spoiled(triangle)
   }
 
-  triangle
+  none
 }
 
 // Returns the next triangle that's worth trying, so that a wide flaw takes no longer than a speck.
@@ -196,7 +199,7 @@ fn Strip.past_spoiled(self, spoiled: Size) -> Size {
   next = spoiled + 1
   for flaw in @flaws {
     end = min(half_sides_in(flaw.bounds().right, @lines.strip_height), @lines.across)
-    if half_sides_in(flaw.across, @lines.strip_height) <= next < end {
+    if next < end and half_sides_in(flaw.across, @lines.strip_height) <= next {
       proof tips_in_line_add_nothing(self, flaw, next, end)
       return end
     }

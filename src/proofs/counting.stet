@@ -2,11 +2,6 @@
 // a flaw in their strip.
 part of piles
 
-// The triangle is one that counts, or else it's the end of the strip.
-spec fn Strip.stops_at(self, triangle: Size) -> Bool {
-  triangle == @lines.across or @usable_before(triangle + 1) == @usable_before(triangle) + 1
-}
-
 proof fn later_triangles_only_add(strip: Strip, from: Size, to: Size) {
   require from <= to
   claim strip.usable_before(from) <= strip.usable_before(to)
