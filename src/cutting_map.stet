@@ -1,7 +1,6 @@
 // Draws the cloth with every cut marked on it, between rulers.
 import markup
 import vectors { vec2 }
-import ./figure { Area, Vector }
 import ./flaw { Flaw }
 import ./geometry { Point, Triangle }
 import ./knife_lines
@@ -12,6 +11,7 @@ import ./print { Print }
 import ./report
 import ./stack { Stack }
 import ./svg
+import ./plane { Area, Vector }
 
 const pixels_per_inch = 24.0
 const cloth_left = svg.margin + 24.0
@@ -224,14 +224,14 @@ fn flaw_labels(plan: Plan, patches: [Patch]) -> List<Html> {
   var taken = dots_and_numbers(plan), labels = List<Html>()
   (room, flaws) = (label_room(plan), patches.map(patch => patch.footprint()))
   for index, patch in patches {
-    nearby = widened(flaws[index], label_reach * 3.0)
+    nearby = flaws[index].widened(label_reach * 3.0)
     var others = taken.filter(area => area.meets(nearby))
     for other, area in flaws {
       if other != index and area.meets(nearby) { others.push(area) }
     }
 
     for place in patch.label_places() {
-      word = around(place, label_reach)
+      word = plane.around(place, label_reach)
       fits = room.covers(word.low) and room.covers(word.high)
       if fits and not others.any(area => area.meets(word)) {
         taken.push(word)
@@ -244,14 +244,6 @@ fn flaw_labels(plan: Plan, patches: [Patch]) -> List<Html> {
   labels
 }
 
-fn widened(area: Area, reach: Vector) -> Area {
-  Area { low: area.low - reach, high: area.high + reach }
-}
-
-fn around(middle: Vector, reach: Vector) -> Area {
-  Area { low: middle - reach, high: middle + reach }
-}
-
 fn dots_and_numbers(plan: Plan) -> List<Area> {
   var areas = List<Area>()
   for block in plan.layout.blocks {
@@ -259,8 +251,8 @@ fn dots_and_numbers(plan: Plan) -> List<Area> {
     (dot, badge) = (dot_inches(block) * pixels_per_inch + 0.5, badge_pixels(block) + 0.5)
     for index in 0..block.cuts.size {
       piece = block.piece(index)
-      areas.push(around(on_page(piece.tip), vec2(dot, dot)))
-      areas.push(around(middle_on_page(piece), vec2(badge, badge)))
+      areas.push(plane.around(on_page(piece.tip), vec2(dot, dot)))
+      areas.push(plane.around(middle_on_page(piece), vec2(badge, badge)))
     }
   }
 
@@ -277,7 +269,7 @@ fn label_room(plan: Plan) -> Area {
 // All that's drawn for the flaw, with its outline and any ring.
 fn Patch.footprint(self) -> Area {
   edge = if @ring_gap() is some(gap) { gap + 2.0 } else { 0.75 }
-  widened(Area { low: vec2(@x, @y), high: vec2(@x + @width, @y + @height) }, vec2(edge, edge))
+  Area { low: vec2(@x, @y), high: vec2(@x + @width, @y + @height) }.widened(vec2(edge, edge))
 }
 
 // The word goes on a flaw that has room for it, or else beside it. It's centered if it can be.

@@ -1,27 +1,14 @@
 // The figures that a print is drawn with, measured in inches. Angles are degrees clockwise.
 import math { pi }
-import vectors { Vec2, vec2 }
+import vectors { vec2 }
+import ./plane { Area, Vector }
 
-pub type Vector = Vec2<F64>
 pub type Outline = List<Vector> where it.size >= 2
 
 pub type Figure =
   | ellipse(center: Vector, radii: Vector, angle: F64)
   | polygon(Outline)
   | line(Outline, width: F64)  // Its ends and bends are round.
-
-pub data Area { low: Vector, high: Vector }
-
-pub fn Area.covers(self, point: Vector) -> Bool {
-  @low.x <= point.x <= @high.x and @low.y <= point.y <= @high.y
-}
-
-pub fn Area.meets(self, other: Area) -> Bool {
-  @low.x <= other.high.x
-    and other.low.x <= @high.x
-    and @low.y <= other.high.y
-    and other.low.y <= @high.y
-}
 
 fn turned(point: Vector, angle: F64) -> Vector {
   point.rotate(vec2(angle.to_radians().cos(), angle.to_radians().sin()))
@@ -63,21 +50,11 @@ pub fn Figure.area(self) -> Area {
     :ellipse(center, radii, angle) => {
       (first, second) = (turned(vec2(radii.x, 0.0), angle), turned(vec2(0.0, radii.y), angle))
       reach = vec2(first.x.hypot(second.x), first.y.hypot(second.y))
-      Area { low: center - reach, high: center + reach }
+      plane.around(center, reach)
     }
-    :polygon(corners) => area_around(corners, 0.0)
-    :line(points, width) => area_around(points, width / 2.0)
+    :polygon(corners) => plane.holding(corners)
+    :line(points, width) => plane.holding(points).widened(vec2(width, width) / 2.0)
   }
-}
-
-fn area_around(points: [Vector], margin: F64) -> Area {
-  var low = points[0], high = points[0]
-  for point in points {
-    low = low.min(point)
-    high = high.max(point)
-  }
-
-  Area { low: low - vec2(margin, margin), high: high + vec2(margin, margin) }
 }
 
 pub fn Figure.covers(self, point: Vector) -> Bool {

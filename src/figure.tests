@@ -17,7 +17,7 @@ test "an ellipse's area just holds its outline, at any angle" (angle: u16, width
     middle + turned(turned(vec2(1.0, 0.0), F64(step)).times(radii), F64(angle))
   })
 
-  (area, traced) = (Figure.ellipse(middle, radii, F64(angle)).area(), area_around(outline, 0.0))
+  (area, traced) = (Figure.ellipse(middle, radii, F64(angle)).area(), plane.holding(outline))
   expect (area.low - traced.low).length() < 0.0002 and (area.high - traced.high).length() < 0.0002
 }
 

@@ -1,7 +1,8 @@
 // Joins a polygon to its copies, by leaving out the edges where they meet.
 import vectors { vec2 }
-import ./figure { Outline, Vector }
+import ./figure { Outline }
 import ./length { inch, to_inches }
+import ./plane { Vector }
 
 // Across and down in whole units, so that corners can be compared exactly.
 type Corner = (Int, Int)

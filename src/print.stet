@@ -1,9 +1,10 @@
 // A fabric's print: colored shapes on a ground, repeated without end.
 import colors { Color }
 import vectors { vec2 }
-import ./figure { Area, Figure, Vector }
+import ./figure { Figure }
 import ./length { to_inches }
 import ./repeat { Repeat }
+import ./plane { Area, Vector }
 
 pub data Shape { figure: Figure, color: Color }
 

@@ -1,10 +1,11 @@
 // Reads the text in which a quilter describes her print. README.md gives the format.
 import colors { Color }
 import vectors { vec2 }
-import ./figure { Figure, Vector }
+import ./figure { Figure }
 import ./length { Extent, inch, to_inches }
 import ./print { Print, Shape }
 import ./repeat { Repeat }
+import ./plane { Vector }
 
 // A shape is drawn again for each repeat that it reaches, so a mistyped size could take hours.
 const max_repeats_per_shape = 20.0

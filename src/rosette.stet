@@ -3,11 +3,11 @@
 import colors { Color }
 import random
 import vectors { Vec3, vec2, vec3 }
-import ./figure { Vector }
 import ./geometry { Point, Triangle }
 import ./length { to_inches }
 import ./print { Print }
 import ./swatch { Swatch }
+import ./plane { Vector }
 
 const ring_count = 6
 

@@ -1,11 +1,12 @@
 // What the gallery and the cutting map are both drawn with. Cloth is drawn in inches.
 import colors { Color }
 import markup
-import ./figure { Outline, Vector }
+import ./figure { Outline }
 import ./geometry { Triangle }
 import ./joining
 import ./length { to_inches }
 import ./print { Print, Shape }
+import ./plane { Vector }
 
 pub const margin = 48.0
 pub const header_height = 150.0

@@ -2,10 +2,11 @@
 // color, and the others keep just the stamps whose edges may cross them.
 import colors { Color }
 import vectors { vec2 }
-import ./figure { Area, Figure, Vector }
+import ./figure { Figure }
 import ./length { to_inches }
 import ./print { Print, Stamp }
 import ./repeat { Repeat }
+import ./plane { Area, Vector }
 
 // More cells take longer to make, and less time to use. Their number never changes a color.
 const spots_per_cell = 32
