@@ -1,5 +1,4 @@
-// Points and upright rectangles, for drawing. A print measures them in inches, and a page in
-// pixels.
+// Points and upright rectangles. A print measures them in inches, and a page in pixels.
 import vectors { Vec2 }
 
 pub type Vector = Vec2<F64>
