@@ -4,13 +4,11 @@
 Points are complex numbers, in the page's pixels. A box is its top left and bottom right corners.
 """
 import itertools
-import os
-import pathlib
 import random
 import re
-import subprocess
 
-from pictures import GARDEN, arguments
+import program
+from program import CUTTING_MAP, GARDEN
 from viewer import Picture
 
 # Half the size of the word with its white edge, in a wide font such as DejaVu Sans Bold.
@@ -29,17 +27,15 @@ def holds(outer, inner):
     return all(gap.real > 0 and gap.imag > 0 for gap in (inner[0] - outer[0], outer[1] - inner[1]))
 
 
-def check(options, flaws):
+def check(flaws, **options):
     """Returns how many flaws are labeled."""
-    command = [os.environ["PROGRAM"], GARDEN, "quilt", *options.split(), *arguments({}, flaws)]
-    subprocess.run(command, check=True, capture_output=True)
-    path = pathlib.Path("quilt/cutting-map.svg")
-    cutting_map = Picture(path)
+    command = program.run(GARDEN, flaws, **options).args
+    cutting_map = Picture(CUTTING_MAP)
     [cloth] = cutting_map.of_class("cloth")
 
     # Each word is drawn twice, and has a tooltip that says whose it is.
     places = [mark.place() for mark in cutting_map.marks if mark.text == "Flaw"][::2]
-    owners = re.findall(r"<title>Flaw ([\d.]+),([\d.]+),", path.read_text(encoding="utf-8"))
+    owners = re.findall(r"<title>Flaw ([\d.]+),([\d.]+),", CUTTING_MAP.read_text(encoding="utf-8"))
     words = [box_around(place, WORD) for place in places]
     hatched = [mark.corners()[::2] for mark in cutting_map.of_class("flaw")]
     rings = [mark.corners()[::2] for mark in cutting_map.of_class("ring")]
@@ -75,15 +71,15 @@ def draw_flaws(rng):
     ]
 
 
-assert check("--yards 2 --size 4", [(10, 10, 0.375, 0.375), (10, 10.625, 0.375, 0.375)]) == 2
-assert check("--yards 2 --size 4", [(20.25, 2.1, 0.0313, 0.0313)]) == 1
+assert check([(10, 10, 0.375, 0.375), (10, 10.625, 0.375, 0.375)], yards=2, size=4) == 2
+assert check([(20.25, 2.1, 0.0313, 0.0313)], yards=2, size=4) == 1
 
 # Wherever the scores put a sampled run's cuts, this pinhole is just above a stack's dot.
-assert check("--yards 2 --height 3 --stack", [(5.2, 11.7, 0.0313, 0.0313)]) == 1
+assert check([(5.2, 11.7, 0.0313, 0.0313)], yards=2, height=3, stack=True) == 1
 
 # A stain's word makes way for a pinhole in its middle, and the pinhole's has no room.
-assert check("--yards 2 --size 4", [(10, 10, 6, 6), (13, 13, 0.03, 0.03)]) == 1
+assert check([(10, 10, 6, 6), (13, 13, 0.03, 0.03)], yards=2, size=4) == 1
 
 for seed in range(60):
-    for kind in "--size 2 --samples 50", "--height 1.5 --stack":
-        check(f"--yards 8 --width 20 {kind}", draw_flaws(random.Random(seed)))
+    for kind in dict(size=2, samples=50), dict(height=1.5, stack=True):
+        check(draw_flaws(random.Random(seed)), yards=8, width=20, **kind)

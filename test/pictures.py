@@ -5,16 +5,14 @@ Points are complex numbers, in inches.
 """
 import functools
 import itertools
-import os
-import pathlib
 import re
-import subprocess
 from collections import Counter
 
+import program
 from fabric import Fabric
+from program import CUTTING_MAP, GALLERY, GARDEN, LOPSIDED, STRIPE
 from viewer import Picture, points, rotation
 
-PROJECT = pathlib.Path(__file__).resolve().parent.parent
 SCATTERED = 1440
 
 
@@ -313,17 +311,11 @@ def check_flaws(cutting_map, cuts, cloth, flaws):
         assert abs(offset.real) > 20 or abs(offset.imag) > 12, number.text
 
 
-def arguments(options, flaws):
-    named = [f"--{option}={value}" for option, value in options.items()]
-    return named + ["--flaw={},{},{}x{}".format(*flaw) for flaw in flaws]
-
-
 def check(path, flaws=(), **options):
     fabric = Fabric(path.read_text(encoding="utf-8"))
     cloth = complex(options["width"], options["yards"] * 36)
-    command = [os.environ["PROGRAM"], path, "quilt", *arguments(options, flaws)]
-    listing = subprocess.run(command, check=True, stdout=subprocess.PIPE, encoding="utf-8").stdout
-    cutting_map, gallery = Picture("quilt/cutting-map.svg"), Picture("quilt/gallery.svg")
+    listing = program.run(path, flaws, **options).stdout
+    cutting_map, gallery = Picture(CUTTING_MAP), Picture(GALLERY)
     cuts, pieces = measure_map(cutting_map, cloth)
     listed = [points(line) for line in listing.splitlines() if line.startswith(" ")]
 
@@ -344,10 +336,6 @@ def check(path, flaws=(), **options):
     check_scores(listing, gallery, pieces, fabric)
     return len(cuts) // 6
 
-
-GARDEN = PROJECT / "prints/night-garden.print"
-STRIPE = PROJECT / "prints/folk-stripe.print"
-LOPSIDED = PROJECT / "test/lopsided.print"
 
 # A stain, a pinhole, two creases, a lost corner with a snag in it, and two that are off the cloth.
 FLAWS = [

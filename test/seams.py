@@ -14,8 +14,10 @@ import shutil
 import subprocess
 import sys
 
+import program
 from fabric import Fabric
 from pictures import depth, edges
+from program import CUTTING_MAP, GALLERY
 from viewer import Picture, rotation
 
 NAVY = "#000080"
@@ -45,7 +47,7 @@ onload = () => {
 
 def lines_in(path, zoom):
     """Returns the points of the page where Chromium shows an edge of the ground."""
-    svg = pathlib.Path(path).read_bytes()
+    svg = path.read_bytes()
     images = "".join(
         f"<img src='data:image/svg+xml;base64,{base64.b64encode(picture).decode()}'>"
         for picture in (svg, svg.replace(NAVY.encode(), b"#ffffff"))
@@ -58,14 +60,12 @@ def lines_in(path, zoom):
     return [complex(x + 0.5, y + 0.5) / zoom for x, y in pixels]
 
 
-def check(repeat, shape, options, zoom=1):
+def check(repeat, shape, zoom=1, **options):
     """Wherever either picture shows the ground, the cloth has some within three pixels."""
     text = f"repeat {repeat}\nground navy\n{shape}\n"
-    pathlib.Path("cloth.print").write_text(text)
-    command = [os.environ["PROGRAM"], "cloth.print", "quilt", *options.split()]
-    subprocess.run(command, check=True, capture_output=True)
+    program.run(program.write_print(text), **options)
     fabric = Fabric(text)
-    for path, kind in ("quilt/gallery.svg", "piece"), ("quilt/cutting-map.svg", "cloth"):
+    for path, kind in (GALLERY, "piece"), (CUTTING_MAP, "cloth"):
         points = lines_in(path, zoom)
         for mark in Picture(path).of_class(kind):
             sides = list(edges(mark.corners()))
@@ -105,12 +105,12 @@ if not BROWSER:
     pathlib.Path(os.environ["SKIP_FILE"]).write_text("Chromium isn't installed")
     sys.exit()
 
-check("6x6 drop 3", "rectangle white at 3,3 size 3x6", "--yards 1 --size 5")
+check("6x6 drop 3", "rectangle white at 3,3 size 3x6", yards=1, size=5)
 
 # Rounding leaves these copies 0.0001 inch apart.
-check("2x2/3 drop 1/3", "polygon white through 0,2/3 1,2/3 1,4/3 0,4/3", "--yards 1 --size 5")
+check("2x2/3 drop 1/3", "polygon white through 0,2/3 1,2/3 1,4/3 0,4/3", yards=1, size=5)
 
 for seed, zoom in enumerate([1, 1.5, 2]):
     for repeat, shape in draw_prints(random.Random(seed)):
-        cuts = "--height 4 --stack" if seed % 2 else "--size 5 --samples 20"
-        check(repeat, shape, f"--yards 1-1/2 --width 16 --blocks 2 {cuts}", zoom)
+        cuts = dict(height=4, stack=True) if seed % 2 else dict(size=5, samples=20)
+        check(repeat, shape, zoom, yards=1.5, width=16, blocks=2, **cuts)

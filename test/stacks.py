@@ -1,13 +1,13 @@
 #!/usr/bin/env python3
 """Runs the built program with --stack, and measures the rules in its pictures and its list."""
 import itertools
-import os
 import re
-import subprocess
 
 import pictures
+import program
 from fabric import Fabric
-from pictures import FLAWS, GARDEN, LOPSIDED, STRIPE, sixes
+from pictures import FLAWS, sixes
+from program import CUTTING_MAP, GALLERY, GARDEN, LOPSIDED, STRIPE
 from viewer import Picture
 
 
@@ -93,9 +93,8 @@ def check_gallery(gallery, blocks, pieces, size):
 def check(path, flaws=(), **options):
     fabric = Fabric(path.read_text(encoding="utf-8"))
     cloth = complex(options["width"], options["yards"] * 36)
-    command = [os.environ["PROGRAM"], path, "quilt", "--stack", *pictures.arguments(options, flaws)]
-    listing = subprocess.run(command, check=True, stdout=subprocess.PIPE, encoding="utf-8").stdout
-    cutting_map, gallery = Picture("quilt/cutting-map.svg"), Picture("quilt/gallery.svg")
+    listing = program.run(path, flaws, stack=True, **options).stdout
+    cutting_map, gallery = Picture(CUTTING_MAP), Picture(GALLERY)
     cuts, pieces = pictures.measure_map(cutting_map, cloth)
     blocks = re.findall(r"Block (\d+), strip (\d+), triangle (\d+), (\w+) corner: (.*)", listing)
 

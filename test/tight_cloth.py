@@ -1,18 +1,15 @@
 #!/usr/bin/env python3
 """Runs the built program where the search is hardest: on cloth that can nearly supply six cuts."""
-import os
-import pathlib
-import subprocess
+import program
 
 SECONDS_PER_RUN = 20
 
 
 def fits(repeat, width, yards, size):
-    pathlib.Path("dots").write_text(f"repeat {repeat}\ncircle red at 0,0 radius 1/16\n")
-    options = [f"--width={width}", f"--yards={yards}", f"--size={size}"]
-    command = [os.environ["PROGRAM"], "dots", "quilt", *options]
-    result = subprocess.run(command, capture_output=True, timeout=SECONDS_PER_RUN)
-    assert result.returncode == 0 or b"no sampled rosette fits" in result.stderr, result
+    dots = program.write_print(f"repeat {repeat}\ncircle red at 0,0 radius 1/16\n")
+    options = dict(width=width, yards=yards, size=size)
+    result = program.run(dots, must_succeed=False, timeout=SECONDS_PER_RUN, **options)
+    assert result.returncode == 0 or "no sampled rosette fits" in result.stderr, result
     return result.returncode == 0
 
 
