@@ -167,7 +167,7 @@ The rest is only tested:
   knife lines, and each pile passes the check and gets its best corner. test/stacks.py follows the
   list with a 60° ruler, and compares that with the map's cuts, layers and strips, and the gallery's
   three choices.
-- **The pictures and the list** show the planned cuts. test/pictures.py runs the built program, reads
+- **The pictures and the list** show the planned cuts. test/sampled.py runs the built program, reads
   each cut off the map's own rulers, and measures the rules again. It checks that no block in the
   gallery is mirrored, and that numbers, colors and scores match everywhere. In each run's first 12
   blocks, it compares the print that's drawn with a separate model of the one that was described,

@@ -8,6 +8,12 @@ GARDEN = PROJECT / "prints/night-garden.print"
 STRIPE = PROJECT / "prints/folk-stripe.print"
 LOPSIDED = PROJECT / "test/lopsided.print"
 
+# A stain, a pinhole, two creases, a lost corner with a snag in it, and two that are off the cloth.
+FLAWS = [
+    (3, 10, 2, 1.5), (20, 5, 0.0001, 0.0001), (0, 17, 50, 0.03), (8, 0, 0.03, 9000),
+    (38, 30, 0.0625, 0.0625), (36, 28, 20, 9000), (42, 1, 1, 1), (9000, 9000, 9000, 9000),
+]
+
 FOLDER = pathlib.Path("quilt")
 GALLERY = FOLDER / "gallery.svg"
 CUTTING_MAP = FOLDER / "cutting-map.svg"

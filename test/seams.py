@@ -16,7 +16,7 @@ import sys
 
 import program
 from fabric import Fabric
-from pictures import depth, edges
+from outlines import depth, edges
 from program import CUTTING_MAP, GALLERY
 from viewer import Picture, rotation
 

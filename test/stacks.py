@@ -3,12 +3,10 @@
 import itertools
 import re
 
-import pictures
-import program
-from fabric import Fabric
-from pictures import FLAWS, sixes
-from program import CUTTING_MAP, GALLERY, GARDEN, LOPSIDED, STRIPE
-from viewer import Picture
+from colors import check_rosettes, check_scores
+from program import FLAWS, GARDEN, LOPSIDED, STRIPE
+from reading import Quilt, badges, read_rulers, sixes
+from rules import check_any_plan, check_hexagon, drawn_side
 
 
 def ends(listing, what):
@@ -41,7 +39,7 @@ def check_bands(listing, cutting_map, cloth):
     """The map outlines and numbers every layer and strip, where the list says that they are."""
     layers = list(itertools.pairwise([0] + ends(listing, "Layers")))
     strips = list(itertools.pairwise([0] + ends(listing, "Strips")))
-    measure = pictures.read_rulers(cutting_map, cloth)
+    measure = read_rulers(cutting_map, cloth)
     for kind, starts, bands in ("Layer", [0], layers), ("Strip", [top for top, _ in layers], strips):
         listed = itertools.product(starts, enumerate(bands, 1))
         labels = [mark for mark in cutting_map.marks if mark.text.startswith(kind)]
@@ -79,7 +77,7 @@ def check_gallery(gallery, blocks, pieces, size):
         for at in range(chosen, chosen + 3):
             outlines = [piece.outline() for piece in drawn[at]]
             choices.remove(outlines)
-            pictures.check_hexagon(drawn[at], size)
+            check_hexagon(drawn[at], size)
             assert all(gallery.shows(corner) for piece in drawn[at] for corner in piece.corners())
             corner = f"{tip_corner(outlines[0])} corner"
             if at == chosen:
@@ -91,25 +89,20 @@ def check_gallery(gallery, blocks, pieces, size):
 
 
 def check(path, flaws=(), **options):
-    fabric = Fabric(path.read_text(encoding="utf-8"))
-    cloth = complex(options["width"], options["yards"] * 36)
-    listing = program.run(path, flaws, stack=True, **options).stdout
-    cutting_map, gallery = Picture(CUTTING_MAP), Picture(GALLERY)
-    cuts, pieces = pictures.measure_map(cutting_map, cloth)
-    blocks = re.findall(r"Block (\d+), strip (\d+), triangle (\d+), (\w+) corner: (.*)", listing)
+    """Returns how many blocks there are."""
+    quilt = Quilt(path, flaws, stack=True, **options)
+    check_any_plan(quilt)
 
-    pictures.check_cuts(cuts, pieces, fabric, options)
-    pictures.check_flaws(cutting_map, cuts, cloth, flaws)
-    pictures.check_summary(listing, (gallery, cutting_map), cuts, options)
-    check_piles(listing, blocks, cuts, options["height"])
-    check_bands(listing, cutting_map, cloth)
-    check_gallery(gallery, blocks, pieces, pictures.drawn_side(options))
-    numbers = [label.text for _, label in pictures.badges(cutting_map)]
+    listing, gallery, cutting_map = quilt.listing, quilt.gallery, quilt.cutting_map
+    blocks = re.findall(r"Block (\d+), strip (\d+), triangle (\d+), (\w+) corner: (.*)", listing)
+    check_piles(listing, blocks, quilt.cuts, options["height"])
+    check_bands(listing, cutting_map, quilt.cloth)
+    check_gallery(gallery, blocks, quilt.pieces, drawn_side(options))
+    numbers = [label.text for _, label in badges(cutting_map)]
     assert sixes(numbers) == [[number] * 6 for number, *_ in blocks]
 
-    pictures.check_allowances(cutting_map, cuts, fabric)
-    pictures.check_rosettes(gallery, [mark.outline() for mark in gallery.of_class("piece")], fabric)
-    pictures.check_scores(listing, cutting_map, pieces, fabric)
+    check_rosettes(gallery, [mark.outline() for mark in gallery.of_class("piece")], quilt.fabric)
+    check_scores(quilt, cutting_map)
     return len(blocks)
 
 
