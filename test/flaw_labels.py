@@ -1,64 +1,46 @@
 #!/usr/bin/env python3
-"""Runs the built program, and checks that the word "Flaw" hides nothing on its maps.
-
-Points are complex numbers, in the page's pixels. A box is its top left and bottom right corners.
-"""
-import itertools
+"""Runs the built program, and checks that the word "Flaw" hides nothing on its maps."""
 import random
-import re
 
 import program
+from flaws import box_of, check_words, overlap
 from program import CUTTING_MAP, GARDEN
+from reading import Quilt, badges
 from viewer import Picture
-
-# Half the size of the word with its white edge, in a wide font such as DejaVu Sans Bold.
-WORD = 18.5 + 7.5j
-
-
-def box_around(middle, reach):
-    return middle - reach, middle + reach
-
-
-def overlap(a, b):
-    return all(gap.real > 0 and gap.imag > 0 for gap in (a[1] - b[0], b[1] - a[0]))
-
-
-def holds(outer, inner):
-    return all(gap.real > 0 and gap.imag > 0 for gap in (inner[0] - outer[0], outer[1] - inner[1]))
 
 
 def check(flaws, **options):
     """Returns how many flaws are labeled."""
-    command = program.run(GARDEN, flaws, **options).args
+    print(flaws, options)  # If a check fails, the last line says which run it was.
+    program.run(GARDEN, flaws, **options)
     cutting_map = Picture(CUTTING_MAP)
     [cloth] = cutting_map.of_class("cloth")
-
-    # Each word is drawn twice, and has a tooltip that says whose it is.
-    places = [mark.place() for mark in cutting_map.marks if mark.text == "Flaw"][::2]
-    owners = re.findall(r"<title>Flaw ([\d.]+),([\d.]+),", CUTTING_MAP.read_text(encoding="utf-8"))
-    words = [box_around(place, WORD) for place in places]
-    hatched = [mark.corners()[::2] for mark in cutting_map.of_class("flaw")]
-    rings = [mark.corners()[::2] for mark in cutting_map.of_class("ring")]
-    dots_and_numbers = [
-        box_around(mark.place(), mark.number("r") * abs(mark.transform.across) * (1 + 1j))
-        for mark in cutting_map.of_tag("circle")
-    ]
-    assert len(hatched) == len(flaws), command
+    assert len(cutting_map.of_class("flaw")) == len(flaws)
     sizes = [min(width, length, cloth.number("width") - x) for x, _, width, length in flaws]
-    assert len(rings) == 2 * sum(size < 1 / 3 for size in sizes), command
+    assert len(cutting_map.of_class("ring")) == 2 * sum(size < 1 / 3 for size in sizes)
+    return len(check_words(cutting_map))
 
-    for word, (across, down) in zip(words, owners, strict=True):
-        assert all(map(cutting_map.shows, word)), command
-        assert not any(overlap(word, mark) for mark in rings + dots_and_numbers), (command, word)
 
-        # It may be written on its own flaw, if that shows all around it.
-        corner = cloth.transform.apply(complex(float(across), float(down)))
-        under = [area for area in hatched if overlap(word, area)]
-        assert len(under) <= 1, (command, word)
-        assert all(abs(area[0] - corner) < 1e-6 and holds(area, word) for area in under), command
+def check_word_makes_way_for_a_number():
+    """A block's number is just below a pinhole, where its word would otherwise go.
 
-    assert not any(overlap(a, b) for a, b in itertools.combinations(words, 2)), command
-    return len(words)
+    The scores can't move a stack's numbers, and on plain cloth they can't move its dots either.
+    """
+    plain = program.write_print("repeat 8x8\n")
+
+    def word_for_pinhole(down):
+        pinhole = (0.5, down, 0.0001, 0.0001)
+        quilt = Quilt(plain, [pinhole], yards=2, width=24, height=2, blocks=4, stack=True)
+        [(word, corner)] = check_words(quilt.cutting_map)
+        return quilt.cutting_map, word, corner
+
+    # The first pinhole is in bare cloth, and the other is beside the second layer's first cut.
+    _, free_word, free_corner = word_for_pinhole(4.6)
+    cutting_map, word, corner = word_for_pinhole(8.6)
+    usual = [point - free_corner + corner for point in free_word]
+    [in_the_way] = [disk for disk in cutting_map.of_tag("circle") if overlap(usual, box_of(disk))]
+    assert in_the_way in [disk for disk, _ in badges(cutting_map)]
+    assert in_the_way.place().imag > corner.imag and not overlap(word, box_of(in_the_way))
 
 
 def draw_flaws(rng):
@@ -79,6 +61,8 @@ assert check([(5.2, 11.7, 0.0313, 0.0313)], yards=2, height=3, stack=True) == 1
 
 # A stain's word makes way for a pinhole in its middle, and the pinhole's has no room.
 assert check([(10, 10, 6, 6), (13, 13, 0.03, 0.03)], yards=2, size=4) == 1
+
+check_word_makes_way_for_a_number()
 
 for seed in range(60):
     for kind in dict(size=2, samples=50), dict(height=1.5, stack=True):

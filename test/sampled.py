@@ -76,7 +76,7 @@ assert check(STRIPE, yards=1, width=42, height=3.75, seam=0.25, blocks=3) == 3
 # Flawed cloth, cut until it runs out.
 assert 12 < check(GARDEN, FLAWS, yards=2, width=42, size=3, seam=0.25, blocks=100) < 100
 
-# A block's number is just below this pinhole, where its label would otherwise go.
+# A lone pinhole, on a small piece of cloth.
 pinhole = [(20, 5, 0.0001, 0.0001)]
 assert check(STRIPE, pinhole, yards=0.5, width=24, size=2, seam=0.25, blocks=4) == 4
 

@@ -40,7 +40,8 @@ def check_bands(listing, cutting_map, cloth):
     layers = list(itertools.pairwise([0] + ends(listing, "Layers")))
     strips = list(itertools.pairwise([0] + ends(listing, "Strips")))
     measure = read_rulers(cutting_map, cloth)
-    for kind, starts, bands in ("Layer", [0], layers), ("Strip", [top for top, _ in layers], strips):
+    layer_tops = [top for top, _ in layers]
+    for kind, starts, bands in ("Layer", [0], layers), ("Strip", layer_tops, strips):
         listed = itertools.product(starts, enumerate(bands, 1))
         labels = [mark for mark in cutting_map.marks if mark.text.startswith(kind)]
         drawn = zip(cutting_map.of_class(kind.lower()), labels, listed, strict=True)

@@ -190,6 +190,7 @@ class Picture:
 
         self.size = complex(float(width), float(height))
         self.marks = list(marks_in(root, root.attrib))
+        self.titles = [title.text for title in root.iterfind(".//{*}title")]
         self.pattern = Pattern(root.find("{*}defs/{*}pattern"))
 
     def of_class(self, name):
