@@ -2,11 +2,20 @@ import system { FakeEnv }
 import server/scenarios { CommandResult, check_concurrent, read_file, run_command, write_file }
 
 const folk_stripe: Str = embed "../prints/folk-stripe.print"
+const plain = "repeat 1/8x1/8\n"
 
-fn with_prints(scene: fn()) {
-  files = [("stripe", folk_stripe), ("plain", "repeat 1/8x1/8"), ("typo", "repeat 6x6\nground rde")]
-  scenarios.run(main, autostart: false, files: files.map(x => (x.0, x.1.bytes)), scene)
+// Runs the scene on a simulated machine that has the program, and an empty disk.
+fn on_a_machine(scene: fn()) { scenarios.run(main, autostart: false, scene) }
+
+// Writes cloth.print, and returns the command that plans from it and saves in the folder out.
+fn command_for(print: Str, options: Str) -> Text {
+  write_file("cloth.print", print)
+  "cloth.print out {options}"
 }
+
+fn run_on(print: Str, options: Str) -> CommandResult { run_command(command_for(print, options)) }
+
+fn run_stack(print: Str, options: Str) -> CommandResult { run_on(print, "--stack {options}") }
 
 fn refused(exit_code: u8, message: Str) -> CommandResult {
   CommandResult { exit_code, stderr: "kaleidoscope: {message}\n" }
@@ -14,31 +23,30 @@ fn refused(exit_code: u8, message: Str) -> CommandResult {
 
 // The cut is 1.867 inches wide, so it fits at the 8th repeat and at every 15th after that.
 test "the cutting list gives every corner, and a shortfall is mentioned" with scenarios {
-  with_prints(() => {
-    expect run_command("plain out --yards 1/4 --size 1 --angle-step 360 --samples 5")
-      == CommandResult {
-        stdout: """
-          1 block (6 cuts) from 42 in by 9 in of cloth.
-          Cut triangles 1.617 in tall. With 0.25 in seams, their sides finish at 1 in.
-          Corners are inches across,down from the cloth's top left. The tip comes first.
+  on_a_machine(() => {
+    expect run_on(plain, "--yards 1/4 --size 1 --angle-step 360 --samples 5") == CommandResult {
+      stdout: """
+        1 block (6 cuts) from 42 in by 9 in of cloth.
+        Cut triangles 1.617 in tall. With 0.25 in seams, their sides finish at 1 in.
+        Corners are inches across,down from the cloth's top left. The tip comes first.
 
-          Block 1, turned 0°: contrast 0, variety 0, novelty 100
-                        1,0     1.933,1.617     0.067,1.617
-                    2.875,0     3.808,1.617     1.942,1.617
-                     4.75,0     5.683,1.617     3.817,1.617
-                    6.625,0     7.558,1.617     5.692,1.617
-                      8.5,0     9.433,1.617     7.567,1.617
-                   10.375,0    11.308,1.617     9.442,1.617
+        Block 1, turned 0°: contrast 0, variety 0, novelty 100
+                      1,0     1.933,1.617     0.067,1.617
+                  2.875,0     3.808,1.617     1.942,1.617
+                   4.75,0     5.683,1.617     3.817,1.617
+                  6.625,0     7.558,1.617     5.692,1.617
+                    8.5,0     9.433,1.617     7.567,1.617
+                 10.375,0    11.308,1.617     9.442,1.617
 
-          """,
-        stderr: "kaleidoscope: only 1 of 12 blocks fit and look different\n",
-      }
+        """,
+      stderr: "kaleidoscope: only 1 of 12 blocks fit and look different\n",
+    }
   })
 }
 
 test "a seed repeats its plan, and another seed gives another" with scenarios {
-  with_prints(() => {
-    command = "stripe out --yards 1/2 --size 4 --samples 30"
+  on_a_machine(() => {
+    command = command_for(folk_stripe, "--yards 1/2 --size 4 --samples 30")
     first = run_command(command)
     expect first.exit_code == 0 and first.stdout.contains("rosettes for lack of cloth")
     expect run_command("{command} --seed 1") == first
@@ -47,7 +55,7 @@ test "a seed repeats its plan, and another seed gives another" with scenarios {
 }
 
 fn request_for(options: Str) -> Request {
-  line = "plain out {options}"
+  line = "cloth.print out {options}"
   with Env = FakeEnv { arguments: line.words().map(word => copy word) } {
     cli.read<Options>("kaleidoscope").request()
   }
@@ -77,8 +85,8 @@ test "every option reaches the plan, and has the default that README.md gives" {
 }
 
 test "too little cloth is an error, and nothing is saved" with scenarios {
-  with_prints(() => {
-    expect run_command("stripe out --yards 1/8 --size 4 --samples 30") == refused(
+  on_a_machine(() => {
+    expect run_on(folk_stripe, "--yards 1/8 --size 4 --samples 30") == refused(
       1,
       "no sampled rosette fits six times: try more --samples, more yards or a smaller size",
     )
@@ -87,35 +95,41 @@ test "too little cloth is an error, and nothing is saved" with scenarios {
 }
 
 test "if more samples would find a block, the refusal suggests them" with scenarios {
-  with_prints(() => {
-    command = "stripe out --yards 1/4 --size 2 --width 22"
+  on_a_machine(() => {
+    command = command_for(folk_stripe, "--yards 1/4 --size 2 --width 22")
     unlucky = run_command("{command} --samples 1")
     expect unlucky.exit_code == 1 and run_command("{command} --samples 300").exit_code == 0
     expect unlucky.stderr.contains("more --samples")
   })
 }
 
-test "mistakes in the print and the options are explained" with scenarios {
-  (command, message) = each(
-    ("typo out --yards 1 --size 4", "typo:2: 'rde' isn't an opaque color, such as navy or #1b2a49"),
-    ("gone out --yards 1 --size 4", `"gone": no such file or folder`),
-    ("plain out --yards 0 --size 4", "--yards must be more than 0 (see --help)"),
-    ("plain out --yards 1 --size 1/8", "--size must be at least 1/4 (see --help)"),
-    ("plain out --yards 1", "give exactly one of --height and --size (see --help)"),
-    (
-      "plain out --yards 1 --size 4 --height 4",
-      "give exactly one of --height and --size (see --help)",
-    ),
-    ("plain out --yards 1 --size 4 --width 0", "--width must be more than 0 (see --help)"),
+test "a print that's mistyped or missing is explained" with scenarios {
+  on_a_machine(() => {
+    expect run_on("repeat 6x6\nground rde", "--yards 1 --size 4")
+      == refused(2, "cloth.print:2: 'rde' isn't an opaque color, such as navy or #1b2a49")
+    expect run_command("gone out --yards 1 --size 4")
+      == refused(2, `"gone": no such file or folder`)
+  })
+}
+
+test "mistakes in the options are explained" with scenarios {
+  (options, message) = each(
+    ("--yards 0 --size 4", "--yards must be more than 0"),
+    ("--yards 1 --size 1/8", "--size must be at least 1/4"),
+    ("--yards 1", "give exactly one of --height and --size"),
+    ("--yards 1 --size 4 --height 4", "give exactly one of --height and --size"),
+    ("--yards 1 --size 4 --width 0", "--width must be more than 0"),
   )
 
-  with_prints(() => { expect run_command(command) == refused(2, message) })
+  on_a_machine(() => {
+    expect run_on(plain, options) == refused(2, "{message} (see --help)")
+  })
 }
 
 test "a height is refused if its finished side is outside --size's limits" with scenarios {
   options = each("--height 0", "--height 0.96", "--height 4 --seam 2", "--height 7795")
-  with_prints(() => {
-    expect run_command("plain out --yards 1 {options}")
+  on_a_machine(() => {
+    expect run_on(plain, "--yards 1 {options}")
       == refused(2, "--height must leave a finished side of 1/4 to 9000 inches (see --help)")
   })
 }
@@ -127,15 +141,15 @@ test "a side that comes from --height has two decimals, and a --size keeps its o
     ("--size 3-1/16", "3.403", "3.0625"),
   )
 
-  with_prints(() => {
-    expect run_command("plain out --yards 1 --samples 1 {option}").stdout.lines()[1]
+  on_a_machine(() => {
+    expect run_on(plain, "--yards 1 --samples 1 {option}").stdout.lines()[1]
       == "Cut triangles {height} in tall. With 0.25 in seams, their sides finish at {side} in."
   })
 }
 
 test "the pictures are saved in a new folder" with scenarios {
-  with_prints(() => {
-    result = run_command("stripe out --yards 1 --size 3 --samples 30 --blocks 2")
+  on_a_machine(() => {
+    result = run_on(folk_stripe, "--yards 1 --size 3 --samples 30 --blocks 2")
     expect result.exit_code == 0 and result.stderr == ""
     expect read_file("out/gallery.svg") is some(saved) and saved.count(`class="piece"`) == 12
     expect read_file("out/cutting-map.svg") is some(map) and map.count(`class="cut"`) == 12
@@ -143,15 +157,16 @@ test "the pictures are saved in a new folder" with scenarios {
 }
 
 test "no list is printed if the pictures can't be saved" with scenarios {
-  with_prints(() => {
-    result = run_command("stripe plain --yards 1 --size 3 --samples 30")
+  on_a_machine(() => {
+    write_file("out", "This is a file.\n")
+    result = run_on(folk_stripe, "--yards 1 --size 3 --samples 30")
     expect result.exit_code == 3 and result.stdout == ""
   })
 }
 
 test "a picture never replaces the print" with scenarios {
   name = each("gallery.svg", "cutting-map.svg")
-  with_prints(() => {
+  on_a_machine(() => {
     write_file(name, folk_stripe)
     expect run_command("{name} . --yards 1 --size 3 --samples 30")
       == refused(2, "a picture would replace the print")
@@ -159,8 +174,8 @@ test "a picture never replaces the print" with scenarios {
   })
 }
 
-const small_blocks = "plain out --yards 1 --size 1 --samples 1"
-const large_blocks = "plain out --yards 1 --size 2 --samples 1"
+const small_blocks = "--yards 1 --size 1 --samples 1"
+const large_blocks = "--yards 1 --size 2 --samples 1"
 
 data Pictures { gallery: Text?, map: Text? }
 
@@ -168,44 +183,42 @@ fn saved_pictures() -> Pictures {
   Pictures { gallery: read_file("out/gallery.svg"), map: read_file("out/cutting-map.svg") }
 }
 
-fn pictures_from(command: Str) -> Pictures {
-  expect run_command(command).exit_code == 0
+fn pictures_from(print: Str, options: Str) -> Pictures {
+  expect run_on(print, options).exit_code == 0
   saved_pictures()
 }
 
 test "a run that's cut short never leaves a map beside another plan's gallery" with scenarios {
-  with_prints(() => {
-    later = pictures_from(large_blocks)
-    earlier = pictures_from(small_blocks)
+  on_a_machine(() => {
+    later = pictures_from(plain, large_blocks)
+    earlier = pictures_from(plain, small_blocks)
     expect later.gallery != earlier.gallery and later.map != earlier.map
 
-    exit_code = simulate(() => run_command(large_blocks).exit_code)
+    command = command_for(plain, large_blocks)
+    exit_code = simulate(() => run_command(command).exit_code)
     unfinished = [earlier, Pictures { ..earlier, map: none }, Pictures { ..later, map: none }]
     expect saved_pictures() == later or (exit_code != 0 and unfinished.has(saved_pictures()))
   })
 }
 
 test "two runs at once leave the gallery and the map of one plan" with scenarios {
-  with_prints(() => check_concurrent(small_blocks, large_blocks))
-}
-
-test "if no block fits, the last run's pictures are left alone" with scenarios {
-  with_prints(() => {
-    earlier = pictures_from(small_blocks)
-    expect run_command("{large_blocks} --width 1").exit_code == 1
-    expect saved_pictures() == earlier
+  on_a_machine(() => {
+    check_concurrent(command_for(plain, small_blocks), command_for(plain, large_blocks))
   })
 }
 
-fn run_stack(print: Str, options: Str) -> CommandResult {
-  write_file("cloth.print", print)
-  run_command("cloth.print out --stack {options}")
+test "if no block fits, the last run's pictures are left alone" with scenarios {
+  on_a_machine(() => {
+    earlier = pictures_from(plain, small_blocks)
+    expect run_on(plain, "{large_blocks} --width 1").exit_code == 1
+    expect saved_pictures() == earlier
+  })
 }
 
 test "a stack's list gives its layers, strips and corners" with scenarios {
   print = "repeat 24x24\n"
   options = "--yards 4 --width 8 --height 3-3/4 --blocks 3"
-  with_prints(() => {
+  on_a_machine(() => {
     expect run_stack(print, options) == CommandResult {
       stdout: """
         3 blocks (18 cuts) from 8 in by 144 in of cloth.
@@ -225,7 +238,7 @@ test "a stack's list gives its layers, strips and corners" with scenarios {
 test "a stack's layers follow a dropped repeat, and any corner may be chosen" with scenarios {
   print = "repeat 5x6 drop 3\nground navy\ncircle gold at 1-1/4,3-1/2 radius 1-3/4\n"
   options = "--yards 2 --height 4-1/2 --width 9 --blocks 4"
-  with_prints(() => {
+  on_a_machine(() => {
     expect run_stack(print, options) == CommandResult {
       stdout: """
         4 blocks (24 cuts) from 9 in by 72 in of cloth.
@@ -257,13 +270,13 @@ test "a stack keeps a look-alike, and gives a tie to the left corner" with scena
     Block 3, strip 1, triangle 3, top corner: contrast 66, variety 43, novelty 0
 
     """
-  with_prints(() => expect_estimate_of(whole, run_stack(print, options)))
+  on_a_machine(() => expect_estimate_of(whole, run_stack(print, options)))
 }
 
 test "a stack that fits exactly is cut, however far it falls short" with scenarios {
   print = "repeat 9x7-1/2\n"
   options = "--yards 1-1/4 --width 5 --height 3-3/4 --seam 3/8 --blocks 1000"
-  with_prints(() => {
+  on_a_machine(() => {
     expect run_stack(print, options) == CommandResult {
       stdout: """
         2 blocks (12 cuts) from 5 in by 45 in of cloth.
@@ -283,7 +296,7 @@ test "a stack that fits exactly is cut, however far it falls short" with scenari
 test "a stack that falls short says how many yards to buy" with scenarios {
   print = "repeat 24x24\n"
   options = "--yards 3-1/2 --width 8 --height 3-3/4 --blocks 3"
-  with_prints(() => {
+  on_a_machine(() => {
     expect run_stack(print, options) == CommandResult {
       stdout: """
         2 blocks (12 cuts) from 8 in by 126 in of cloth.
@@ -306,8 +319,8 @@ test "a stack with no block says what it needs, and leaves the folder alone" wit
     ("--yards 4 --width 4-1/4", "the cloth is too narrow for one triangle: try a smaller --height"),
   )
 
-  with_prints(() => {
-    earlier = pictures_from(small_blocks)
+  on_a_machine(() => {
+    earlier = pictures_from(plain, small_blocks)
     expect run_stack("repeat 24x24", "--height 3-3/4 {options}") == refused(1, message)
     expect saved_pictures() == earlier
   })
@@ -322,7 +335,7 @@ test "a stack needs --height, and refuses the sampling options at any value" wit
     ("--height 3-3/4 --seed 1", "samples nothing, so it takes no --seed"),
   )
 
-  with_prints(() => {
+  on_a_machine(() => {
     expect run_stack("repeat 24x24", "--yards 4 {options}")
       == refused(2, "--stack {message} (see --help)")
   })
@@ -331,9 +344,8 @@ test "a stack needs --height, and refuses the sampling options at any value" wit
 // The one sample has seven copies, 9 inches apart, of which the first has its tip at 4.625,5.125.
 fn run_with_flaws(flaws: Str) -> CommandResult {
   print = "repeat 9x9\nground navy\ncircle gold at 4,4 radius 2\nrectangle red at 6,6 size 3x2\n"
-  write_file("cloth.print", print)
   options = "--yards 1-3/4 --width 9 --size 2 --samples 1 --angle-step 360 --blocks 1"
-  run_command("cloth.print out {options} {flaws}")
+  run_on(print, "{options} {flaws}")
 }
 
 test "only the copy with a flaw in it, or in its allowance, is passed over" with scenarios {
@@ -364,13 +376,13 @@ test "only the copy with a flaw in it, or in its allowance, is passed over" with
 
   _ = copies.remove(unused)
   listed = heading + copies.join("")
-  with_prints(() => {
+  on_a_machine(() => {
     expect run_with_flaws(flaws) == CommandResult { stdout: listed }
   })
 }
 
 test "cloth that's all flaw gives no block" with scenarios {
-  with_prints(() => {
+  on_a_machine(() => {
     expect run_with_flaws("--flaw 0,0,9x63") == refused(
       1,
       "no sampled rosette fits six times: try more --samples, more yards or a smaller size",
@@ -381,7 +393,7 @@ test "cloth that's all flaw gives no block" with scenarios {
 
 test "any mistake in a flaw names the option" with scenarios {
   flaw = each("3,10", "3,10,0x2", "-3,10,2x2", "3,10,9001x2", "-x", "", "1,1,1x1 --flaw=")
-  with_prints(() => {
+  on_a_machine(() => {
     result = run_with_flaws("--flaw {flaw}")
     expect result.exit_code == 2 and result.stdout == "" and result.stderr.contains("--flaw")
   })
@@ -389,7 +401,7 @@ test "any mistake in a flaw names the option" with scenarios {
 
 test "flaws that only touch a stack's cuts, or lie in its scrap, cost nothing" with scenarios {
   options = "--yards 4 --width 8 --height 3-3/4 --blocks 3"
-  with_prints(() => {
+  on_a_machine(() => {
     expect run_stack("repeat 24x24\n", "{options} --flaw 0,7-1/2,8x16-1/2 --flaw 0,0,1x1")
       == run_stack("repeat 24x24\n", options)
   })
@@ -410,12 +422,12 @@ test "a stack's triangles keep their numbers past a flaw, and its blocks close u
     Block 3, strip 1, triangle 6, right corner: contrast 32, variety 50, novelty 49
 
     """
-  with_prints(() => expect_estimate_of(whole, run_stack(print, options)))
+  on_a_machine(() => expect_estimate_of(whole, run_stack(print, options)))
 }
 
 test "a stack that a flaw leaves short says the yards that get past it" with scenarios {
   options = "--width 8 --height 4 --blocks 2 --flaw 0,1,8x1/32"
-  with_prints(() => {
+  on_a_machine(() => {
     expect run_stack("repeat 4x4", "{options} --yards 1-1/4") == refused(
       1,
       "no block fits: it takes 1.375 yards to cut 2 with these flaws, or 0.75 yards without",
@@ -433,19 +445,21 @@ test "a stack that a flaw leaves short says the yards that get past it" with sce
 }
 
 test "the order of the flaws changes nothing, and only a flawed map mentions one" with scenarios {
-  command = "stripe out --yards 1 --blocks 2 {each("--size 3 --samples 30", "--stack --height 3")}"
-  with_prints(() => {
-    flawed = pictures_from("{command} --flaw 2,2,1x1 --flaw 9,1,1x1 --flaw 0,0,4x4")
-    expect pictures_from("{command} --flaw 0,0,4x4 --flaw 9,1,1x1 --flaw 2,2,1x1") == flawed
+  options = "--yards 1 --blocks 2 {each("--size 3 --samples 30", "--stack --height 3")}"
+  on_a_machine(() => {
+    flawed = pictures_from(folk_stripe, "{options} --flaw 2,2,1x1 --flaw 9,1,1x1 --flaw 0,0,4x4")
+    reordered = pictures_from(folk_stripe, "{options} --flaw 0,0,4x4 --flaw 9,1,1x1 --flaw 2,2,1x1")
+    sound = pictures_from(folk_stripe, options)
+    expect reordered == flawed
     expect flawed.map is some(marked) and marked.count(`class="flaw"`) == 3
-    expect pictures_from(command).map is some(map) and not map.lower_ascii().contains("flaw")
+    expect sound.map is some(map) and not map.lower_ascii().contains("flaw")
   })
 }
 
 test "asking a flawed stack for too many blocks loses none, and adds no strip" with scenarios {
   (print, flaw) = each(("repeat 8x6", "0,60,42x12"), ("repeat 12x12 drop 6", "0,7,42x1"))
   options = "--yards 2 --height 3-3/4 --flaw {flaw}"
-  with_prints(() => {
+  on_a_machine(() => {
     short = run_stack(print, "{options} --blocks 24")
     expect short.exit_code == 0 and short.stderr.contains("only 18 of 24 blocks fit")
     expect short.stdout.lines()[3] == "Strips end at 3.75 in."
@@ -455,7 +469,7 @@ test "asking a flawed stack for too many blocks loses none, and adds no strip" w
 
 test "a short stack cuts a spoiled strip only to reach a sound one" with scenarios {
   options = "--yards 2 --width 8 --height 3-3/4 --blocks 8 --flaw 0,1,8x1 --flaw 0,69,8x1"
-  with_prints(() => {
+  on_a_machine(() => {
     expect run_stack("repeat 12x12", options).stdout == """
       2 blocks (12 cuts) from 8 in by 72 in of cloth.
       Cut triangles 3.75 in tall. With 0.25 in seams, their sides finish at 3.46 in.
@@ -498,7 +512,7 @@ test "the yards for cloth without flaws are given too, if they're fewer" with sc
     ),
   )
 
-  with_prints(() => {
+  on_a_machine(() => {
     expect run_stack("repeat {repeat}", "--height 3-3/4 {options}").stderr
       == "kaleidoscope: {message} without\n"
   })
@@ -513,7 +527,7 @@ test "there's one figure if flaws cost no yards, and one yard is singular" with 
     ("--yards 1/2", "no block fits: it takes 1 yard to cut 12"),
   )
 
-  with_prints(() => {
+  on_a_machine(() => {
     expect run_stack("repeat 8x6", "--height 3-3/4 {options}").stderr == "kaleidoscope: {message}\n"
   })
 }
@@ -544,7 +558,7 @@ fn split_scores(line: Str) -> (Str, List<Int>) {
 
 test "narrow stripes score as stripes in a stack" with scenarios {
   options = each("--yards 2 --height 3-3/4", "--yards 3 --height 6-3/4")
-  with_prints(() => {
+  on_a_machine(() => {
     blocks = run_stack(fine_stripe, options).stdout.lines()[5..]
     expect blocks.size == 12
     for block in blocks {
@@ -570,10 +584,7 @@ test "narrow stripes score as stripes in a sampled run" with scenarios {
              6,18.875    8.165,22.625    3.835,22.625
 
     """
-  with_prints(() => {
-    write_file("cloth.print", fine_stripe)
-    expect_estimate_of(whole, run_command("cloth.print out {options}"))
-  })
+  on_a_machine(() => expect_estimate_of(whole, run_on(fine_stripe, options)))
 }
 
 test "blocks with different stripes aren't passed over as look-alikes" with scenarios {
@@ -583,9 +594,8 @@ test "blocks with different stripes aren't passed over as look-alikes" with scen
     line navy width 1/10 through 0,1 4,1
     line green width 1/10 through 0,2-1/2 4,2-1/2
     """
-  with_prints(() => {
-    write_file("cloth.print", print)
-    result = run_command("cloth.print out --yards 2 --height 3-3/4 --angle-step 180")
+  on_a_machine(() => {
+    result = run_on(print, "--yards 2 --height 3-3/4 --angle-step 180")
     expect result.stdout.starts_with("12 blocks") and result.stderr == ""
   })
 }
