@@ -259,18 +259,20 @@ test "a stack's layers follow a dropped repeat, and any corner may be chosen" wi
 test "a stack keeps a look-alike, and gives a tie to the left corner" with scenarios {
   print = "repeat 2x4\nground white\nrectangle black at 1,2 size 3x1\n"
   options = "--yards 1 --height 4 --blocks 3"
-  whole = """
+  listed = """
     3 blocks (18 cuts) from 42 in by 36 in of cloth.
     Cut triangles 4 in tall. With 0.25 in seams, their sides finish at 3.75 in.
     Layers end at 4, 8, 12, 16, 20, 24 in. Stack them right side up, tops together.
     Strips end at 4 in.
 
     Block 1, strip 1, triangle 1, top corner: contrast 66, variety 43, novelty 100
-    Block 2, strip 1, triangle 2, left corner: contrast 44, variety 31, novelty 36
+    Block 2, strip 1, triangle 2, left corner: contrast 45, variety 31, novelty 36
     Block 3, strip 1, triangle 3, top corner: contrast 66, variety 43, novelty 0
 
     """
-  on_a_machine(() => expect_estimate_of(whole, run_stack(print, options)))
+  on_a_machine(() => {
+    expect run_stack(print, options) == CommandResult { stdout: listed }
+  })
 }
 
 test "a stack that fits exactly is cut, however far it falls short" with scenarios {
@@ -411,7 +413,7 @@ test "a stack's triangles keep their numbers past a flaw, and its blocks close u
   print = "repeat 12x6\nground navy\ncircle gold at 3,3 radius 1-1/4\n"
     + "rectangle red at 11,1 size 7x1\n"
   options = "--yards 1 --width 16 --height 3-3/4 --blocks 3 --flaw 8-1/2,0,1/4x36"
-  whole = """
+  listed = """
     3 blocks (18 cuts) from 16 in by 36 in of cloth.
     Cut triangles 3.75 in tall. With 0.25 in seams, their sides finish at 3.46 in.
     Layers end at 6, 12, 18, 24, 30, 33.75 in. Stack them right side up, tops together.
@@ -419,10 +421,12 @@ test "a stack's triangles keep their numbers past a flaw, and its blocks close u
 
     Block 1, strip 1, triangle 1, top corner: contrast 41, variety 67, novelty 100
     Block 2, strip 1, triangle 2, bottom corner: contrast 23, variety 17, novelty 63
-    Block 3, strip 1, triangle 6, right corner: contrast 32, variety 50, novelty 49
+    Block 3, strip 1, triangle 6, right corner: contrast 32, variety 50, novelty 50
 
     """
-  on_a_machine(() => expect_estimate_of(whole, run_stack(print, options)))
+  on_a_machine(() => {
+    expect run_stack(print, options) == CommandResult { stdout: listed }
+  })
 }
 
 test "a stack that a flaw leaves short says the yards that get past it" with scenarios {
@@ -534,35 +538,20 @@ test "there's one figure if flaws cost no yards, and one yard is singular" with 
 
 const fine_stripe = "repeat 4x1/4\nline black width 1/10 through 0,0 4,0\n"
 
-// `whole` has the whole triangle's scores. The list's may differ by 3, and all else is exact.
-fn expect_estimate_of(whole: Str, result: CommandResult) {
-  expect result.exit_code == 0 and result.stderr == ""
-
-  (wanted, given) = (whole.split('\n').list(), result.stdout.split('\n').list())
-  expect given.size == wanted.size
-  for index, line in wanted {
-    (exact, scores) = split_scores(line)
-    (words, estimates) = split_scores(given[index])
-    expect words == exact and estimates.size == scores.size
-    for at, score in scores { expect (estimates[at] - score).abs() <= 3 }
-  }
+// Reads the scores at the end of a block's line.
+fn scores_in(line: Str) -> List<Int> {
+  scores = line.cut_text(": ").1 else panic("a block's line has scores")
+  scores.words().filter_map(word => word.trim_suffix(",").to_int())
 }
 
-fn split_scores(line: Str) -> (Str, List<Int>) {
-  (heading, some(rest)) = line.cut_text(": ") else return (line, [])
-  ["contrast", contrast, "variety", variety, "novelty", novelty] =
-    rest.split(' ').list() else return (line, [])
-
-  (heading, [contrast, variety, novelty].filter_map(score => score.trim_suffix(",").to_int()))
-}
-
+// The whole triangle's contrast is 49 and its variety is 48. The list's are estimates.
 test "narrow stripes score as stripes in a stack" with scenarios {
   options = each("--yards 2 --height 3-3/4", "--yards 3 --height 6-3/4")
   on_a_machine(() => {
     blocks = run_stack(fine_stripe, options).stdout.lines()[5..]
     expect blocks.size == 12
     for block in blocks {
-      scores = split_scores(block).1
+      scores = scores_in(block)
       expect (scores[0] - 49).abs() <= 3 and (scores[1] - 48).abs() <= 3
     }
   })
@@ -570,7 +559,7 @@ test "narrow stripes score as stripes in a stack" with scenarios {
 
 test "narrow stripes score as stripes in a sampled run" with scenarios {
   options = "--yards 1 --width 9 --height 3-3/4 --samples 1 --angle-step 360 --blocks 1"
-  whole = """
+  listed = """
     1 block (6 cuts) from 9 in by 36 in of cloth.
     Cut triangles 3.75 in tall. With 0.25 in seams, their sides finish at 3.46 in.
     Corners are inches across,down from the cloth's top left. The tip comes first.
@@ -584,7 +573,9 @@ test "narrow stripes score as stripes in a sampled run" with scenarios {
              6,18.875    8.165,22.625    3.835,22.625
 
     """
-  on_a_machine(() => expect_estimate_of(whole, run_on(fine_stripe, options)))
+  on_a_machine(() => {
+    expect run_on(fine_stripe, options) == CommandResult { stdout: listed }
+  })
 }
 
 test "blocks with different stripes aren't passed over as look-alikes" with scenarios {
