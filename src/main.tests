@@ -1,8 +1,15 @@
 import system { FakeEnv }
 import server/scenarios { CommandResult, check_concurrent, read_file, run_command, write_file }
 
+// ---- Prints, options and helpers ----
+
 const folk_stripe: Str = embed "../prints/folk-stripe.print"
 const plain = "repeat 1/8x1/8\n"
+const fine_stripe = "repeat 4x1/4\nline black width 1/10 through 0,0 4,0\n"
+
+// Two quick runs on plain cloth, whose pictures differ.
+const small_blocks = "--yards 1 --size 1 --samples 1"
+const large_blocks = "--yards 1 --size 2 --samples 1"
 
 // Runs the scene on a simulated machine that has the program, and an empty disk.
 fn on_a_machine(scene: fn()) { scenarios.run(main, autostart: false, scene) }
@@ -17,41 +24,15 @@ fn run_on(print: Str, options: Str) -> CommandResult { run_command(command_for(p
 
 fn run_stack(print: Str, options: Str) -> CommandResult { run_on(print, "--stack {options}") }
 
+// The one sample has seven copies, 9 inches apart, of which the first has its tip at 4.625,5.125.
+fn run_with_flaws(flaws: Str) -> CommandResult {
+  print = "repeat 9x9\nground navy\ncircle gold at 4,4 radius 2\nrectangle red at 6,6 size 3x2\n"
+  options = "--yards 1-3/4 --width 9 --size 2 --samples 1 --angle-step 360 --blocks 1"
+  run_on(print, "{options} {flaws}")
+}
+
 fn refused(exit_code: u8, message: Str) -> CommandResult {
   CommandResult { exit_code, stderr: "kaleidoscope: {message}\n" }
-}
-
-// The cut is 1.867 inches wide, so it fits at the 8th repeat and at every 15th after that.
-test "the cutting list gives every corner, and a shortfall is mentioned" with scenarios {
-  on_a_machine(() => {
-    expect run_on(plain, "--yards 1/4 --size 1 --angle-step 360 --samples 5") == CommandResult {
-      stdout: """
-        1 block (6 cuts) from 42 in by 9 in of cloth.
-        Cut triangles 1.617 in tall. With 0.25 in seams, their sides finish at 1 in.
-        Corners are inches across,down from the cloth's top left. The tip comes first.
-
-        Block 1, turned 0°: contrast 0, variety 0, novelty 100
-                      1,0     1.933,1.617     0.067,1.617
-                  2.875,0     3.808,1.617     1.942,1.617
-                   4.75,0     5.683,1.617     3.817,1.617
-                  6.625,0     7.558,1.617     5.692,1.617
-                    8.5,0     9.433,1.617     7.567,1.617
-                 10.375,0    11.308,1.617     9.442,1.617
-
-        """,
-      stderr: "kaleidoscope: only 1 of 12 blocks fit and look different\n",
-    }
-  })
-}
-
-test "a seed repeats its plan, and another seed gives another" with scenarios {
-  on_a_machine(() => {
-    command = command_for(folk_stripe, "--yards 1/2 --size 4 --samples 30")
-    first = run_command(command)
-    expect first.exit_code == 0 and first.stdout.contains("rosettes for lack of cloth")
-    expect run_command("{command} --seed 1") == first
-    expect run_command("{command} --seed 2").stdout != first.stdout
-  })
 }
 
 fn request_for(options: Str) -> Request {
@@ -60,6 +41,25 @@ fn request_for(options: Str) -> Request {
     cli.read<Options>("kaleidoscope").request()
   }
 }
+
+data Pictures { gallery: Text?, map: Text? }
+
+fn saved_pictures() -> Pictures {
+  Pictures { gallery: read_file("out/gallery.svg"), map: read_file("out/cutting-map.svg") }
+}
+
+fn pictures_from(print: Str, options: Str) -> Pictures {
+  expect run_on(print, options).exit_code == 0
+  saved_pictures()
+}
+
+// Reads the scores at the end of a block's line.
+fn scores_in(line: Str) -> List<Int> {
+  scores = line.cut_text(": ").1 else panic("a block's line has scores")
+  scores.words().filter_map(word => word.trim_suffix(",").to_int())
+}
+
+// ---- Reading the options and the print ----
 
 test "every option reaches the plan, and has the default that README.md gives" {
   usual = Request {
@@ -84,34 +84,6 @@ test "every option reaches the plan, and has the default that README.md gives" {
     == Request { ..usual, blocks: 7, samples: 1_000_000, angle_step: 30, seed: 9 }
 }
 
-test "too little cloth is an error, and nothing is saved" with scenarios {
-  on_a_machine(() => {
-    expect run_on(folk_stripe, "--yards 1/8 --size 4 --samples 30") == refused(
-      1,
-      "no sampled rosette fits six times: try more --samples, more yards or a smaller size",
-    )
-    expect read_file("out/gallery.svg") is none
-  })
-}
-
-test "if more samples would find a block, the refusal suggests them" with scenarios {
-  on_a_machine(() => {
-    command = command_for(folk_stripe, "--yards 1/4 --size 2 --width 22")
-    unlucky = run_command("{command} --samples 1")
-    expect unlucky.exit_code == 1 and run_command("{command} --samples 300").exit_code == 0
-    expect unlucky.stderr.contains("more --samples")
-  })
-}
-
-test "a print that's mistyped or missing is explained" with scenarios {
-  on_a_machine(() => {
-    expect run_on("repeat 6x6\nground rde", "--yards 1 --size 4")
-      == refused(2, "cloth.print:2: 'rde' isn't an opaque color, such as navy or #1b2a49")
-    expect run_command("gone out --yards 1 --size 4")
-      == refused(2, `"gone": no such file or folder`)
-  })
-}
-
 test "mistakes in the options are explained" with scenarios {
   (options, message) = each(
     ("--yards 0 --size 4", "--yards must be more than 0"),
@@ -134,6 +106,63 @@ test "a height is refused if its finished side is outside --size's limits" with 
   })
 }
 
+test "a stack needs --height, and refuses the sampling options at any value" with scenarios {
+  (options, message) = each(
+    ("", "needs --height, in place of --size"),
+    ("--size 4", "needs --height, in place of --size"),
+    ("--height 3-3/4 --samples 3000", "samples nothing, so it takes no --samples"),
+    ("--height 3-3/4 --angle-step 5", "samples nothing, so it takes no --angle-step"),
+    ("--height 3-3/4 --seed 1", "samples nothing, so it takes no --seed"),
+  )
+
+  on_a_machine(() => {
+    expect run_stack("repeat 24x24", "--yards 4 {options}")
+      == refused(2, "--stack {message} (see --help)")
+  })
+}
+
+test "any mistake in a flaw names the option" with scenarios {
+  flaw = each("3,10", "3,10,0x2", "-3,10,2x2", "3,10,9001x2", "-x", "", "1,1,1x1 --flaw=")
+  on_a_machine(() => {
+    result = run_with_flaws("--flaw {flaw}")
+    expect result.exit_code == 2 and result.stdout == "" and result.stderr.contains("--flaw")
+  })
+}
+
+test "a print that's mistyped or missing is explained" with scenarios {
+  on_a_machine(() => {
+    expect run_on("repeat 6x6\nground rde", "--yards 1 --size 4")
+      == refused(2, "cloth.print:2: 'rde' isn't an opaque color, such as navy or #1b2a49")
+    expect run_command("gone out --yards 1 --size 4")
+      == refused(2, `"gone": no such file or folder`)
+  })
+}
+
+// ---- A sampled run ----
+
+// The cut is 1.867 inches wide, so it fits at the 8th repeat and at every 15th after that.
+test "the cutting list gives every corner, and a shortfall is mentioned" with scenarios {
+  on_a_machine(() => {
+    expect run_on(plain, "--yards 1/4 --size 1 --angle-step 360 --samples 5") == CommandResult {
+      stdout: """
+        1 block (6 cuts) from 42 in by 9 in of cloth.
+        Cut triangles 1.617 in tall. With 0.25 in seams, their sides finish at 1 in.
+        Corners are inches across,down from the cloth's top left. The tip comes first.
+
+        Block 1, turned 0°: contrast 0, variety 0, novelty 100
+                      1,0     1.933,1.617     0.067,1.617
+                  2.875,0     3.808,1.617     1.942,1.617
+                   4.75,0     5.683,1.617     3.817,1.617
+                  6.625,0     7.558,1.617     5.692,1.617
+                    8.5,0     9.433,1.617     7.567,1.617
+                 10.375,0    11.308,1.617     9.442,1.617
+
+        """,
+      stderr: "kaleidoscope: only 1 of 12 blocks fit and look different\n",
+    }
+  })
+}
+
 test "a side that comes from --height has two decimals, and a --size keeps its own" with scenarios {
   (option, height, side) = each(
     ("--height 3-1/2", "3.5", "3.18"),
@@ -147,73 +176,36 @@ test "a side that comes from --height has two decimals, and a --size keeps its o
   })
 }
 
-test "the pictures are saved in a new folder" with scenarios {
+test "a seed repeats its plan, and another seed gives another" with scenarios {
   on_a_machine(() => {
-    result = run_on(folk_stripe, "--yards 1 --size 3 --samples 30 --blocks 2")
-    expect result.exit_code == 0 and result.stderr == ""
-    expect read_file("out/gallery.svg") is some(saved) and saved.count(`class="piece"`) == 12
-    expect read_file("out/cutting-map.svg") is some(map) and map.count(`class="cut"`) == 12
+    command = command_for(folk_stripe, "--yards 1/2 --size 4 --samples 30")
+    first = run_command(command)
+    expect first.exit_code == 0 and first.stdout.contains("rosettes for lack of cloth")
+    expect run_command("{command} --seed 1") == first
+    expect run_command("{command} --seed 2").stdout != first.stdout
   })
 }
 
-test "no list is printed if the pictures can't be saved" with scenarios {
+test "too little cloth is an error, and nothing is saved" with scenarios {
   on_a_machine(() => {
-    write_file("out", "This is a file.\n")
-    result = run_on(folk_stripe, "--yards 1 --size 3 --samples 30")
-    expect result.exit_code == 3 and result.stdout == ""
+    expect run_on(folk_stripe, "--yards 1/8 --size 4 --samples 30") == refused(
+      1,
+      "no sampled rosette fits six times: try more --samples, more yards or a smaller size",
+    )
+    expect read_file("out/gallery.svg") is none
   })
 }
 
-test "a picture never replaces the print" with scenarios {
-  name = each("gallery.svg", "cutting-map.svg")
+test "if more samples would find a block, the refusal suggests them" with scenarios {
   on_a_machine(() => {
-    write_file(name, folk_stripe)
-    expect run_command("{name} . --yards 1 --size 3 --samples 30")
-      == refused(2, "a picture would replace the print")
-    expect read_file(name) == folk_stripe
+    command = command_for(folk_stripe, "--yards 1/4 --size 2 --width 22")
+    unlucky = run_command("{command} --samples 1")
+    expect unlucky.exit_code == 1 and run_command("{command} --samples 300").exit_code == 0
+    expect unlucky.stderr.contains("more --samples")
   })
 }
 
-const small_blocks = "--yards 1 --size 1 --samples 1"
-const large_blocks = "--yards 1 --size 2 --samples 1"
-
-data Pictures { gallery: Text?, map: Text? }
-
-fn saved_pictures() -> Pictures {
-  Pictures { gallery: read_file("out/gallery.svg"), map: read_file("out/cutting-map.svg") }
-}
-
-fn pictures_from(print: Str, options: Str) -> Pictures {
-  expect run_on(print, options).exit_code == 0
-  saved_pictures()
-}
-
-test "a run that's cut short never leaves a map beside another plan's gallery" with scenarios {
-  on_a_machine(() => {
-    later = pictures_from(plain, large_blocks)
-    earlier = pictures_from(plain, small_blocks)
-    expect later.gallery != earlier.gallery and later.map != earlier.map
-
-    command = command_for(plain, large_blocks)
-    exit_code = simulate(() => run_command(command).exit_code)
-    unfinished = [earlier, Pictures { ..earlier, map: none }, Pictures { ..later, map: none }]
-    expect saved_pictures() == later or (exit_code != 0 and unfinished.has(saved_pictures()))
-  })
-}
-
-test "two runs at once leave the gallery and the map of one plan" with scenarios {
-  on_a_machine(() => {
-    check_concurrent(command_for(plain, small_blocks), command_for(plain, large_blocks))
-  })
-}
-
-test "if no block fits, the last run's pictures are left alone" with scenarios {
-  on_a_machine(() => {
-    earlier = pictures_from(plain, small_blocks)
-    expect run_on(plain, "{large_blocks} --width 1").exit_code == 1
-    expect saved_pictures() == earlier
-  })
-}
+// ---- A stack ----
 
 test "a stack's list gives its layers, strips and corners" with scenarios {
   print = "repeat 24x24\n"
@@ -275,80 +267,56 @@ test "a stack keeps a look-alike, and gives a tie to the left corner" with scena
   })
 }
 
-test "a stack that fits exactly is cut, however far it falls short" with scenarios {
-  print = "repeat 9x7-1/2\n"
-  options = "--yards 1-1/4 --width 5 --height 3-3/4 --seam 3/8 --blocks 1000"
+// ---- Scores ----
+
+// The whole triangle's contrast is 49 and its variety is 48. The list's are estimates.
+test "narrow stripes score as stripes in a stack" with scenarios {
+  options = each("--yards 2 --height 3-3/4", "--yards 3 --height 6-3/4")
   on_a_machine(() => {
-    expect run_stack(print, options) == CommandResult {
-      stdout: """
-        2 blocks (12 cuts) from 5 in by 45 in of cloth.
-        Cut triangles 3.75 in tall. With 0.375 in seams, their sides finish at 3.03 in.
-        Layers end at 7.5, 15, 22.5, 30, 37.5, 45 in. Stack them right side up, tops together.
-        Strips end at 3.75, 7.5 in.
-
-        Block 1, strip 1, triangle 1, top corner: contrast 0, variety 0, novelty 100
-        Block 2, strip 2, triangle 1, top corner: contrast 0, variety 0, novelty 0
-
-        """,
-      stderr: "kaleidoscope: only 2 of 1000 blocks fit: it takes over 250 yards to cut 1000\n",
+    blocks = run_stack(fine_stripe, options).stdout.lines()[5..]
+    expect blocks.size == 12
+    for block in blocks {
+      scores = scores_in(block)
+      expect (scores[0] - 49).abs() <= 3 and (scores[1] - 48).abs() <= 3
     }
   })
 }
 
-test "a stack that falls short says how many yards to buy" with scenarios {
-  print = "repeat 24x24\n"
-  options = "--yards 3-1/2 --width 8 --height 3-3/4 --blocks 3"
+test "narrow stripes score as stripes in a sampled run" with scenarios {
+  options = "--yards 1 --width 9 --height 3-3/4 --samples 1 --angle-step 360 --blocks 1"
+  listed = """
+    1 block (6 cuts) from 9 in by 36 in of cloth.
+    Cut triangles 3.75 in tall. With 0.25 in seams, their sides finish at 3.46 in.
+    Corners are inches across,down from the cloth's top left. The tip comes first.
+
+    Block 1, turned 0°: contrast 49, variety 48, novelty 100
+              6,0.125     8.165,3.875     3.835,3.875
+              6,3.875     8.165,7.625     3.835,7.625
+              6,7.625    8.165,11.375    3.835,11.375
+             6,11.375    8.165,15.125    3.835,15.125
+             6,15.125    8.165,18.875    3.835,18.875
+             6,18.875    8.165,22.625    3.835,22.625
+
+    """
   on_a_machine(() => {
-    expect run_stack(print, options) == CommandResult {
-      stdout: """
-        2 blocks (12 cuts) from 8 in by 126 in of cloth.
-        Cut triangles 3.75 in tall. With 0.25 in seams, their sides finish at 3.46 in.
-        Layers end at 24, 48, 72, 96, 120, 123.75 in. Stack them right side up, tops together.
-        Strips end at 3.75 in.
-
-        Block 1, strip 1, triangle 1, top corner: contrast 0, variety 0, novelty 100
-        Block 2, strip 1, triangle 2, bottom corner: contrast 0, variety 0, novelty 0
-
-        """,
-      stderr: "kaleidoscope: only 2 of 3 blocks fit: it takes 3.625 yards to cut 3\n",
-    }
+    expect run_on(fine_stripe, options) == CommandResult { stdout: listed }
   })
 }
 
-test "a stack with no block says what it needs, and leaves the folder alone" with scenarios {
-  (options, message) = each(
-    ("--yards 3", "no block fits: it takes 3.5 yards to cut 12"),
-    ("--yards 4 --width 4-1/4", "the cloth is too narrow for one triangle: try a smaller --height"),
-  )
-
+test "blocks with different stripes aren't passed over as look-alikes" with scenarios {
+  print = """
+    repeat 4x4
+    line red width 1/10 through 0,0 4,0
+    line navy width 1/10 through 0,1 4,1
+    line green width 1/10 through 0,2-1/2 4,2-1/2
+    """
   on_a_machine(() => {
-    earlier = pictures_from(plain, small_blocks)
-    expect run_stack("repeat 24x24", "--height 3-3/4 {options}") == refused(1, message)
-    expect saved_pictures() == earlier
+    result = run_on(print, "--yards 2 --height 3-3/4 --angle-step 180")
+    expect result.stdout.starts_with("12 blocks") and result.stderr == ""
   })
 }
 
-test "a stack needs --height, and refuses the sampling options at any value" with scenarios {
-  (options, message) = each(
-    ("", "needs --height, in place of --size"),
-    ("--size 4", "needs --height, in place of --size"),
-    ("--height 3-3/4 --samples 3000", "samples nothing, so it takes no --samples"),
-    ("--height 3-3/4 --angle-step 5", "samples nothing, so it takes no --angle-step"),
-    ("--height 3-3/4 --seed 1", "samples nothing, so it takes no --seed"),
-  )
-
-  on_a_machine(() => {
-    expect run_stack("repeat 24x24", "--yards 4 {options}")
-      == refused(2, "--stack {message} (see --help)")
-  })
-}
-
-// The one sample has seven copies, 9 inches apart, of which the first has its tip at 4.625,5.125.
-fn run_with_flaws(flaws: Str) -> CommandResult {
-  print = "repeat 9x9\nground navy\ncircle gold at 4,4 radius 2\nrectangle red at 6,6 size 3x2\n"
-  options = "--yards 1-3/4 --width 9 --size 2 --samples 1 --angle-step 360 --blocks 1"
-  run_on(print, "{options} {flaws}")
-}
+// ---- Flaws ----
 
 test "only the copy with a flaw in it, or in its allowance, is passed over" with scenarios {
   heading = """
@@ -393,14 +361,6 @@ test "cloth that's all flaw gives no block" with scenarios {
   })
 }
 
-test "any mistake in a flaw names the option" with scenarios {
-  flaw = each("3,10", "3,10,0x2", "-3,10,2x2", "3,10,9001x2", "-x", "", "1,1,1x1 --flaw=")
-  on_a_machine(() => {
-    result = run_with_flaws("--flaw {flaw}")
-    expect result.exit_code == 2 and result.stdout == "" and result.stderr.contains("--flaw")
-  })
-}
-
 test "flaws that only touch a stack's cuts, or lie in its scrap, cost nothing" with scenarios {
   options = "--yards 4 --width 8 --height 3-3/4 --blocks 3"
   on_a_machine(() => {
@@ -429,25 +389,6 @@ test "a stack's triangles keep their numbers past a flaw, and its blocks close u
   })
 }
 
-test "a stack that a flaw leaves short says the yards that get past it" with scenarios {
-  options = "--width 8 --height 4 --blocks 2 --flaw 0,1,8x1/32"
-  on_a_machine(() => {
-    expect run_stack("repeat 4x4", "{options} --yards 1-1/4") == refused(
-      1,
-      "no block fits: it takes 1.375 yards to cut 2 with these flaws, or 0.75 yards without",
-    )
-
-    enough = run_stack("repeat 4x4", "{options} --yards 1.375")
-    expect enough.exit_code == 0 and enough.stderr == ""
-    expect enough.stdout.lines()[3..] == [
-      "Strips end at 4, 8 in.",
-      "",
-      "Block 1, strip 2, triangle 1, top corner: contrast 0, variety 0, novelty 100",
-      "Block 2, strip 2, triangle 2, bottom corner: contrast 0, variety 0, novelty 0",
-    ]
-  })
-}
-
 test "the order of the flaws changes nothing, and only a flawed map mentions one" with scenarios {
   options = "--yards 1 --blocks 2 {each("--size 3 --samples 30", "--stack --height 3")}"
   on_a_machine(() => {
@@ -457,6 +398,61 @@ test "the order of the flaws changes nothing, and only a flawed map mentions one
     expect reordered == flawed
     expect flawed.map is some(marked) and marked.count(`class="flaw"`) == 3
     expect sound.map is some(map) and not map.lower_ascii().contains("flaw")
+  })
+}
+
+// ---- A stack that falls short, and its message ----
+
+test "a stack that falls short says how many yards to buy" with scenarios {
+  print = "repeat 24x24\n"
+  options = "--yards 3-1/2 --width 8 --height 3-3/4 --blocks 3"
+  on_a_machine(() => {
+    expect run_stack(print, options) == CommandResult {
+      stdout: """
+        2 blocks (12 cuts) from 8 in by 126 in of cloth.
+        Cut triangles 3.75 in tall. With 0.25 in seams, their sides finish at 3.46 in.
+        Layers end at 24, 48, 72, 96, 120, 123.75 in. Stack them right side up, tops together.
+        Strips end at 3.75 in.
+
+        Block 1, strip 1, triangle 1, top corner: contrast 0, variety 0, novelty 100
+        Block 2, strip 1, triangle 2, bottom corner: contrast 0, variety 0, novelty 0
+
+        """,
+      stderr: "kaleidoscope: only 2 of 3 blocks fit: it takes 3.625 yards to cut 3\n",
+    }
+  })
+}
+
+test "a stack that fits exactly is cut, however far it falls short" with scenarios {
+  print = "repeat 9x7-1/2\n"
+  options = "--yards 1-1/4 --width 5 --height 3-3/4 --seam 3/8 --blocks 1000"
+  on_a_machine(() => {
+    expect run_stack(print, options) == CommandResult {
+      stdout: """
+        2 blocks (12 cuts) from 5 in by 45 in of cloth.
+        Cut triangles 3.75 in tall. With 0.375 in seams, their sides finish at 3.03 in.
+        Layers end at 7.5, 15, 22.5, 30, 37.5, 45 in. Stack them right side up, tops together.
+        Strips end at 3.75, 7.5 in.
+
+        Block 1, strip 1, triangle 1, top corner: contrast 0, variety 0, novelty 100
+        Block 2, strip 2, triangle 1, top corner: contrast 0, variety 0, novelty 0
+
+        """,
+      stderr: "kaleidoscope: only 2 of 1000 blocks fit: it takes over 250 yards to cut 1000\n",
+    }
+  })
+}
+
+test "a stack with no block says what it needs, and leaves the folder alone" with scenarios {
+  (options, message) = each(
+    ("--yards 3", "no block fits: it takes 3.5 yards to cut 12"),
+    ("--yards 4 --width 4-1/4", "the cloth is too narrow for one triangle: try a smaller --height"),
+  )
+
+  on_a_machine(() => {
+    earlier = pictures_from(plain, small_blocks)
+    expect run_stack("repeat 24x24", "--height 3-3/4 {options}") == refused(1, message)
+    expect saved_pictures() == earlier
   })
 }
 
@@ -484,6 +480,25 @@ test "a short stack cuts a spoiled strip only to reach a sound one" with scenari
       Block 2, strip 2, triangle 2, bottom corner: contrast 0, variety 0, novelty 0
 
       """
+  })
+}
+
+test "a stack that a flaw leaves short says the yards that get past it" with scenarios {
+  options = "--width 8 --height 4 --blocks 2 --flaw 0,1,8x1/32"
+  on_a_machine(() => {
+    expect run_stack("repeat 4x4", "{options} --yards 1-1/4") == refused(
+      1,
+      "no block fits: it takes 1.375 yards to cut 2 with these flaws, or 0.75 yards without",
+    )
+
+    enough = run_stack("repeat 4x4", "{options} --yards 1.375")
+    expect enough.exit_code == 0 and enough.stderr == ""
+    expect enough.stdout.lines()[3..] == [
+      "Strips end at 4, 8 in.",
+      "",
+      "Block 1, strip 2, triangle 1, top corner: contrast 0, variety 0, novelty 100",
+      "Block 2, strip 2, triangle 2, bottom corner: contrast 0, variety 0, novelty 0",
+    ]
   })
 }
 
@@ -536,57 +551,58 @@ test "there's one figure if flaws cost no yards, and one yard is singular" with 
   })
 }
 
-const fine_stripe = "repeat 4x1/4\nline black width 1/10 through 0,0 4,0\n"
+// ---- Saving ----
 
-// Reads the scores at the end of a block's line.
-fn scores_in(line: Str) -> List<Int> {
-  scores = line.cut_text(": ").1 else panic("a block's line has scores")
-  scores.words().filter_map(word => word.trim_suffix(",").to_int())
-}
-
-// The whole triangle's contrast is 49 and its variety is 48. The list's are estimates.
-test "narrow stripes score as stripes in a stack" with scenarios {
-  options = each("--yards 2 --height 3-3/4", "--yards 3 --height 6-3/4")
+test "the pictures are saved in a new folder" with scenarios {
   on_a_machine(() => {
-    blocks = run_stack(fine_stripe, options).stdout.lines()[5..]
-    expect blocks.size == 12
-    for block in blocks {
-      scores = scores_in(block)
-      expect (scores[0] - 49).abs() <= 3 and (scores[1] - 48).abs() <= 3
-    }
+    result = run_on(folk_stripe, "--yards 1 --size 3 --samples 30 --blocks 2")
+    expect result.exit_code == 0 and result.stderr == ""
+    expect read_file("out/gallery.svg") is some(saved) and saved.count(`class="piece"`) == 12
+    expect read_file("out/cutting-map.svg") is some(map) and map.count(`class="cut"`) == 12
   })
 }
 
-test "narrow stripes score as stripes in a sampled run" with scenarios {
-  options = "--yards 1 --width 9 --height 3-3/4 --samples 1 --angle-step 360 --blocks 1"
-  listed = """
-    1 block (6 cuts) from 9 in by 36 in of cloth.
-    Cut triangles 3.75 in tall. With 0.25 in seams, their sides finish at 3.46 in.
-    Corners are inches across,down from the cloth's top left. The tip comes first.
-
-    Block 1, turned 0°: contrast 49, variety 48, novelty 100
-              6,0.125     8.165,3.875     3.835,3.875
-              6,3.875     8.165,7.625     3.835,7.625
-              6,7.625    8.165,11.375    3.835,11.375
-             6,11.375    8.165,15.125    3.835,15.125
-             6,15.125    8.165,18.875    3.835,18.875
-             6,18.875    8.165,22.625    3.835,22.625
-
-    """
+test "no list is printed if the pictures can't be saved" with scenarios {
   on_a_machine(() => {
-    expect run_on(fine_stripe, options) == CommandResult { stdout: listed }
+    write_file("out", "This is a file.\n")
+    result = run_on(folk_stripe, "--yards 1 --size 3 --samples 30")
+    expect result.exit_code == 3 and result.stdout == ""
   })
 }
 
-test "blocks with different stripes aren't passed over as look-alikes" with scenarios {
-  print = """
-    repeat 4x4
-    line red width 1/10 through 0,0 4,0
-    line navy width 1/10 through 0,1 4,1
-    line green width 1/10 through 0,2-1/2 4,2-1/2
-    """
+test "a picture never replaces the print" with scenarios {
+  name = each("gallery.svg", "cutting-map.svg")
   on_a_machine(() => {
-    result = run_on(print, "--yards 2 --height 3-3/4 --angle-step 180")
-    expect result.stdout.starts_with("12 blocks") and result.stderr == ""
+    write_file(name, folk_stripe)
+    expect run_command("{name} . --yards 1 --size 3 --samples 30")
+      == refused(2, "a picture would replace the print")
+    expect read_file(name) == folk_stripe
+  })
+}
+
+test "if no block fits, the last run's pictures are left alone" with scenarios {
+  on_a_machine(() => {
+    earlier = pictures_from(plain, small_blocks)
+    expect run_on(plain, "{large_blocks} --width 1").exit_code == 1
+    expect saved_pictures() == earlier
+  })
+}
+
+test "a run that's cut short never leaves a map beside another plan's gallery" with scenarios {
+  on_a_machine(() => {
+    later = pictures_from(plain, large_blocks)
+    earlier = pictures_from(plain, small_blocks)
+    expect later.gallery != earlier.gallery and later.map != earlier.map
+
+    command = command_for(plain, large_blocks)
+    exit_code = simulate(() => run_command(command).exit_code)
+    unfinished = [earlier, Pictures { ..earlier, map: none }, Pictures { ..later, map: none }]
+    expect saved_pictures() == later or (exit_code != 0 and unfinished.has(saved_pictures()))
+  })
+}
+
+test "two runs at once leave the gallery and the map of one plan" with scenarios {
+  on_a_machine(() => {
+    check_concurrent(command_for(plain, small_blocks), command_for(plain, large_blocks))
   })
 }
