@@ -130,9 +130,12 @@ test "any mistake in a flaw names the option" with scenarios {
 }
 
 test "a print that's mistyped or missing is explained" with scenarios {
+  (print, line) =
+    each(("repeat 6x6\nground rde", 2), ("repeat 6x6\n\n// Dots.\ncircle rde at 1,1 radius 1\n", 4))
+
   on_a_machine(() => {
-    expect run_on("repeat 6x6\nground rde", "--yards 1 --size 4")
-      == refused(2, "cloth.print:2: 'rde' isn't an opaque color, such as navy or #1b2a49")
+    expect run_on(print, "--yards 1 --size 4")
+      == refused(2, "cloth.print:{line}: 'rde' isn't an opaque color, such as navy or #1b2a49")
     expect run_command("gone out --yards 1 --size 4")
       == refused(2, `"gone": no such file or folder`)
   })
@@ -159,6 +162,69 @@ test "the cutting list gives every corner, and a shortfall is mentioned" with sc
 
         """,
       stderr: "kaleidoscope: only 1 of 12 blocks fit and look different\n",
+    }
+  })
+}
+
+test "with no seam allowance, a cut is just its finished triangle" with scenarios {
+  print = "repeat 1/8x1/8\n"
+  options = "--yards 1/4 --size 2 --seam 0 --angle-step 360 --blocks 2"
+  on_a_machine(() => {
+    expect run_on(print, options) == CommandResult {
+      stdout: """
+        1 block (6 cuts) from 42 in by 9 in of cloth.
+        Cut triangles 1.733 in tall. With 0 in seams, their sides finish at 2 in.
+        Corners are inches across,down from the cloth's top left. The tip comes first.
+
+        Block 1, turned 0°: contrast 0, variety 0, novelty 100
+                  1.125,0     2.125,1.733     0.125,1.733
+                   3.25,0      4.25,1.733      2.25,1.733
+                  5.375,0     6.375,1.733     4.375,1.733
+                    7.5,0       8.5,1.733       6.5,1.733
+                  9.625,0    10.625,1.733     8.625,1.733
+                  11.75,0     12.75,1.733     10.75,1.733
+
+        """,
+      stderr: "kaleidoscope: only 1 of 2 blocks fit and look different\n",
+    }
+  })
+}
+
+test "a list gives turned cuts on a dropped repeat, and counts the drops" with scenarios {
+  print = """
+    repeat 7x6 drop 2
+    ground navy
+    flower gold at 2,3 radius 2 petals 5
+    rectangle red at 6,1 size 3x2 turn 30
+    """
+  options = "--yards 5/8 --width 22 --size 3 --seam 3/8 --angle-step 30 "
+    + "--samples 12 --seed 3 --blocks 2"
+  on_a_machine(() => {
+    expect run_on(print, options) == CommandResult {
+      stdout: """
+        2 blocks (12 cuts) from 22 in by 22.5 in of cloth.
+        Cut triangles 3.724 in tall. With 0.375 in seams, their sides finish at 3 in.
+        Corners are inches across,down from the cloth's top left. The tip comes first.
+
+        Block 1, turned 300°: contrast 42, variety 47, novelty 100
+               1.125,2.75      5.425,2.75     3.275,6.474
+               8.125,4.75     12.425,4.75    10.275,8.474
+              15.125,0.75     19.425,0.75    17.275,4.474
+               1.125,8.75      5.425,8.75    3.275,12.474
+              8.125,10.75    12.425,10.75   10.275,14.474
+              15.125,6.75     19.425,6.75   17.275,10.474
+
+        Block 2, turned 0°: contrast 30, variety 40, novelty 97
+              5.875,4.375     8.025,8.099     3.725,8.099
+             12.875,0.375    15.025,4.099    10.725,4.099
+             5.875,10.375    8.025,14.099    3.725,14.099
+             12.875,6.375   15.025,10.099   10.725,10.099
+             5.875,16.375    8.025,20.099    3.725,20.099
+            12.875,12.375   15.025,16.099   10.725,16.099
+
+        Dropped 2 rosettes for lack of cloth.
+
+        """,
     }
   })
 }
@@ -300,6 +366,38 @@ test "narrow stripes score as stripes in a sampled run" with scenarios {
     """
   on_a_machine(() => {
     expect run_on(fine_stripe, options) == CommandResult { stdout: listed }
+  })
+}
+
+test "every kind of shape counts toward the scores" with scenarios {
+  print = """
+    repeat 12x5
+    // Every kind of shape.
+    ground #1b2a49
+    star white at 2,2-1/2 radius 2 points 5 turn 10
+    flower red at 6,3 radius 7/4 petals 6
+    leaf green at 4,1 size 3x1-1/2 turn -20
+    ellipse gold at 9,2 size 3x1.5 turn 45
+    polygon #e07a5f through 10,3 13,4 10,6
+    line white width 1/4 through 7,0 8,2 7,5
+    circle black at 6,3 radius 1/2
+    """
+  options = "--yards 1 --width 14 --height 4 --blocks 4"
+  on_a_machine(() => {
+    expect run_stack(print, options) == CommandResult {
+      stdout: """
+        4 blocks (24 cuts) from 14 in by 36 in of cloth.
+        Cut triangles 4 in tall. With 0.25 in seams, their sides finish at 3.75 in.
+        Layers end at 5, 10, 15, 20, 25, 29 in. Stack them right side up, tops together.
+        Strips end at 4 in.
+
+        Block 1, strip 1, triangle 1, right corner: contrast 43, variety 51, novelty 100
+        Block 2, strip 1, triangle 2, left corner: contrast 24, variety 55, novelty 72
+        Block 3, strip 1, triangle 3, left corner: contrast 41, variety 62, novelty 75
+        Block 4, strip 1, triangle 4, right corner: contrast 36, variety 61, novelty 69
+
+        """,
+    }
   })
 }
 
@@ -483,6 +581,33 @@ test "a short stack cuts a spoiled strip only to reach a sound one" with scenari
   })
 }
 
+test "a flaw in one layer can leave a stack short, with gaps in a strip" with scenarios {
+  print = "repeat 8x8\n"
+  options = "--yards 1-1/2 --width 17 --height 4 --blocks 12 --flaw 5,25,6x1"
+  on_a_machine(() => {
+    expect run_stack(print, options) == CommandResult {
+      stdout: """
+        8 blocks (48 cuts) from 17 in by 54 in of cloth.
+        Cut triangles 4 in tall. With 0.25 in seams, their sides finish at 3.75 in.
+        Layers end at 8, 16, 24, 32, 40, 48 in. Stack them right side up, tops together.
+        Strips end at 4, 8 in.
+
+        Block 1, strip 1, triangle 1, top corner: contrast 0, variety 0, novelty 100
+        Block 2, strip 1, triangle 6, bottom corner: contrast 0, variety 0, novelty 0
+        Block 3, strip 2, triangle 1, top corner: contrast 0, variety 0, novelty 0
+        Block 4, strip 2, triangle 2, bottom corner: contrast 0, variety 0, novelty 0
+        Block 5, strip 2, triangle 3, top corner: contrast 0, variety 0, novelty 0
+        Block 6, strip 2, triangle 4, bottom corner: contrast 0, variety 0, novelty 0
+        Block 7, strip 2, triangle 5, top corner: contrast 0, variety 0, novelty 0
+        Block 8, strip 2, triangle 6, bottom corner: contrast 0, variety 0, novelty 0
+
+        """,
+      stderr: "kaleidoscope: only 8 of 12 blocks fit: "
+        + "it takes 2.625 yards to cut 12 with these flaws, or 1.375 yards without\n",
+    }
+  })
+}
+
 test "a stack that a flaw leaves short says the yards that get past it" with scenarios {
   options = "--width 8 --height 4 --blocks 2 --flaw 0,1,8x1/32"
   on_a_machine(() => {
@@ -566,7 +691,7 @@ test "no list is printed if the pictures can't be saved" with scenarios {
   on_a_machine(() => {
     write_file("out", "This is a file.\n")
     result = run_on(folk_stripe, "--yards 1 --size 3 --samples 30")
-    expect result.exit_code == 3 and result.stdout == ""
+    expect result.exit_code == 3 and result.stdout == "" and result.stderr.contains("out")
   })
 }
 
