@@ -5,14 +5,16 @@ import system
 import ./cutting_map
 import ./flaw { Flaw }
 import ./gallery
-import ./knife_lines { Setup }
 import ./layout { Cloth, Count }
 import ./length { Inches, Yards, inch }
-import ./plan { AngleStep, Plan, Request, SampleCount }
+import ./plan { Plan }
 import ./print { Print }
 import ./print_file
+import ./repeat { Repeat }
 import ./report
+import ./sampled_plan { AngleStep, SampleCount }
 import ./stack { Stack }
+import ./stacked_plan
 import ./wedge { Template, TriangleSize }
 
 // Finds where to cut kaleidoscope blocks from the fabric that PRINT describes, and saves
@@ -60,35 +62,30 @@ fn Options.triangle_size(self) -> TriangleSize {
   :side(@size?.length else panic("there's a --size if there's no --height"))
 }
 
-fn Options.request(self) -> Request {
-  Request {
-    width: @width.length,
-    length: @yards.length,
+fn Options.cloth(self, repeat: Repeat) -> Cloth {
+  Cloth { width: @width.length, length: @yards.length, repeat, flaws: @flaws }
+}
+
+fn Options.sampled_request(self) -> sampled_plan.Request {
+  sampled_plan.Request {
     template: Template { size: @triangle_size(), seam: @seam.length },
     blocks: @blocks,
     samples: @samples else 3000,
     angle_step: @angle_step else 5,
     seed: @seed else 1,
-    flaws: @flaws,
   }
 }
 
-fn Options.make_plan(self, print: Print) -> Plan {
-  if @stack and @height is some(height) {
-    cloth = Cloth {
-      width: @width.length,
-      length: @yards.length,
-      repeat: print.repeat,
-      flaws: @flaws,
-    }
+fn Options.stacked_request(self, height: Inches) -> stacked_plan.Request {
+  stacked_plan.Request { strip_height: height.length, seam: @seam.length, blocks: @blocks }
+}
 
-    plan.cut_stack(
-      print,
-      Stack(Setup { cloth, strip_height: height.length }, @blocks),
-      @seam.length,
-    )
+fn Options.make_plan(self, print: Print) -> Plan {
+  cloth = @cloth(print.repeat)
+  if @stack and @height is some(height) {
+    stacked_plan.make(print, cloth, @stacked_request(height))
   } else {
-    plan.make(print, @request())
+    sampled_plan.make(print, cloth, @sampled_request())
   }
 }
 

@@ -35,10 +35,14 @@ fn refused(exit_code: u8, message: Str) -> CommandResult {
   CommandResult { exit_code, stderr: "kaleidoscope: {message}\n" }
 }
 
-fn request_for(options: Str) -> Request {
+// Returns the cloth's width and length, and what a sampled run is asked for.
+fn request_for(options: Str) -> (Int, Int, sampled_plan.Request) {
   line = "cloth.print out {options}"
   with Env = FakeEnv { arguments: line.words().map(word => copy word) } {
-    cli.read<Options>("kaleidoscope").request()
+    given = cli.read<Options>("kaleidoscope")
+    cloth = given.cloth(Repeat { width: inch, height: inch })
+    expect cloth.flaws.is_empty()
+    (cloth.width, cloth.length, given.sampled_request())
   }
 }
 
@@ -62,9 +66,7 @@ fn scores_in(line: Str) -> List<Int> {
 // ---- Reading the options and the print ----
 
 test "every option reaches the plan, and has the default that README.md gives" {
-  usual = Request {
-    width: 420_000,
-    length: 720_000,
+  usual = sampled_plan.Request {
     template: Template { size: :side(40_000), seam: 2_500 },
     blocks: 12,
     samples: 3000,
@@ -72,16 +74,13 @@ test "every option reaches the plan, and has the default that README.md gives" {
     seed: 1,
   }
 
-  expect request_for("--yards 2 --size 4") == usual
-  expect request_for("--yards 1-1/2 --size 3 --width 44 --seam 3/8") == Request {
-    ..usual,
-    width: 440_000,
-    length: 540_000,
-    template: Template { size: :side(30_000), seam: 3_750 },
-  }
-
+  template = Template { size: :side(30_000), seam: 3_750 }
+  search = sampled_plan.Request { ..usual, blocks: 7, samples: 1_000_000, angle_step: 30, seed: 9 }
+  expect request_for("--yards 2 --size 4") == (420_000, 720_000, usual)
+  expect request_for("--yards 1-1/2 --size 3 --width 44 --seam 3/8")
+    == (440_000, 540_000, sampled_plan.Request { ..usual, template })
   expect request_for("--yards 2 --size 4 --blocks 7 --samples 1000000 --angle-step 30 --seed 9")
-    == Request { ..usual, blocks: 7, samples: 1_000_000, angle_step: 30, seed: 9 }
+    == (420_000, 720_000, search)
 }
 
 test "mistakes in the options are explained" with scenarios {

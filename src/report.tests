@@ -6,6 +6,7 @@ import ./layout { Block, Cloth, Layout }
 import ./length { inch, longest, yard }
 import ./print { Print }
 import ./repeat { Repeat }
+import ./stacked_plan
 import ./wedge { Template }
 
 test "each block is listed with its own angle and scores, and dropped rosettes are counted" {
@@ -52,12 +53,17 @@ test "she's told the least to buy, of cloth with her flaws and of cloth without"
   cloth = Cloth { width: rng.between(8, 20) * inch, length: rng.between(1, yard), repeat, flaws }
   setup = Setup { cloth, strip_height: rng.between(16, 40) * inch / 8 }
   wanted = rng.between(1, 12)
-  stacked = Stack(setup, wanted)
-  if stacked.piles() == wanted { return }
+  if Stack(setup, wanted).piles() == wanted { return }
 
   flawed = least_to_buy(setup, wanted)
   sound = least_to_buy(Setup { ..setup, cloth: Cloth { ..cloth, flaws: [] } }, wanted)
   ending = if sound == flawed { "" } else { " with these flaws, or {sound} without" }
-  short = plan.cut_stack(Print(repeat, colors.rgb(0, 0, 0), []), stacked, inch / 4)
+  request = stacked_plan.Request {
+    strip_height: setup.strip_height,
+    seam: inch / 4,
+    blocks: wanted,
+  }
+
+  short = stacked_plan.make(Print(repeat, colors.rgb(0, 0, 0), []), cloth, request)
   expect shortfall(short, wanted).cut(':').1 == " it takes {flawed} to cut {wanted}{ending}"
 }

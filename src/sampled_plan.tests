@@ -1,14 +1,11 @@
 import vectors { Vec2, vec2 }
+import ./flaw { Flaw }
 import ./geometry { Triangle }
-import ./knife_lines { Setup }
-import ./length { inch, yard }
+import ./length { Extent, inch, yard }
+import ./plan_helpers { night_garden, product, rosette_of, scores_after }
 import ./print_file
 
-const night_garden: Str = embed "../prints/night-garden.print"
-
 const usual = Request {
-  width: 42 * inch,
-  length: 2 * yard,
   template: Template { size: :side(4 * inch), seam: inch / 4 },
   blocks: 4,
   samples: 60,
@@ -16,9 +13,13 @@ const usual = Request {
   seed: 1,
 }
 
+fn cloth_of(print: Print, length: Extent, flaws: List<Flaw> = []) -> Cloth {
+  Cloth { width: 42 * inch, length, repeat: print.repeat, flaws }
+}
+
 test "with cloth to spare, each block is the best sample, given those before it" {
   print = print_file.parse(night_garden)
-  plan = make(print, Request { ..usual, length: 10 * yard })
+  plan = make(print, cloth_of(print, 10 * yard), usual)
   expect plan.layout.blocks.size == 4 and plan.dropped == 0
 
   samples = sample(print, usual).map(candidate => candidate.rosette)
@@ -31,22 +32,15 @@ test "with cloth to spare, each block is the best sample, given those before it"
   }
 }
 
-fn rosette_of(print: Print, piece: Triangle) -> Rosette { Rosette(swatch_for(print, 1), piece) }
-
-fn scores_after(earlier: [Rosette], rosette: Rosette) -> Scores {
-  novelty = earlier.map(other => other.difference(rosette)).min() else 1.0
-  Scores { contrast: rosette.contrast, variety: rosette.variety, novelty }
-}
-
 test "a rosette that the cloth can't supply is dropped, and later ones are still tried" {
-  plan = make(print_file.parse(night_garden), Request { ..usual, length: 27 * inch, blocks: 3 })
+  print = print_file.parse(night_garden)
+  plan = make(print, cloth_of(print, 27 * inch), Request { ..usual, blocks: 3 })
   expect plan.layout.blocks.size == 3 and plan.dropped > 0
 }
 
 // Follows README.md: the highest product goes next, and a look-alike never gets a turn.
-fn model_plan(print: Print, request: Request) -> Plan {
-  Request { width, length, flaws, .. } = request
-  var layout = Layout(Cloth { width, length, repeat: print.repeat, flaws })
+fn model_plan(print: Print, cloth: Cloth, request: Request) -> Plan {
+  var layout = Layout(cloth)
   var sewn = List<Rosette>(), scores = List<Scores>(), dropped = 0
 
   // Of two that tie, the later sample goes first.
@@ -68,21 +62,20 @@ fn model_plan(print: Print, request: Request) -> Plan {
   Plan { layout, template: request.template, scores, dropped }
 }
 
-fn product(scores: Scores) -> F64 { scores.contrast * scores.variety * scores.novelty }
-
 test "as the cloth runs out, each sample is cut, dropped or passed over as the model says" {
   print = print_file.parse(each(night_garden, "repeat 5x7\ncircle red at 1,1 radius 1/3"))
-  request = Request { ..usual, length: yard, blocks: 100, samples: 40, seed: each(1..4) }
-  (plan, model) = (make(print, request), model_plan(print, request))
+  request = Request { ..usual, blocks: 100, samples: 40, seed: each(1..4) }
+  cloth = cloth_of(print, yard)
+  (plan, model) = (make(print, cloth, request), model_plan(print, cloth, request))
   expect plan == model
   expect plan.dropped > 0 and plan.layout.blocks.size > 1
 }
 
 test "with cloth to spare, flaws move the cuts and leave the same rosettes" {
   print = print_file.parse(night_garden)
-  request = Request { ..usual, length: 10 * yard }
   flaws = [Flaw.read("0,0,30x40") else panic("this is a flaw")]
-  (sound, flawed) = (make(print, request), make(print, Request { ..request, flaws }))
+  sound = make(print, cloth_of(print, 10 * yard), usual)
+  flawed = make(print, cloth_of(print, 10 * yard, flaws), usual)
   expect flawed.scores == sound.scores and flawed.layout.cuts() != sound.layout.cuts()
   expect flawed.layout.blocks.map(each => each.wedge) == sound.layout.blocks.map(each => each.wedge)
 }
@@ -90,26 +83,28 @@ test "with cloth to spare, flaws move the cuts and leave the same rosettes" {
 test "a rosette that a flaw leaves short is dropped, as the model says" {
   print = print_file.parse(night_garden)
   flaws = [Flaw.read("0,20,42x1/32") else panic("this is a flaw")]
-  request = Request { ..usual, length: yard, blocks: 100, samples: 40, flaws }
-  plan = make(print, request)
-  expect plan == model_plan(print, request)
-  expect plan.dropped > make(print, Request { ..request, flaws: [] }).dropped
+  request = Request { ..usual, blocks: 100, samples: 40 }
+  plan = make(print, cloth_of(print, yard, flaws), request)
+  expect plan == model_plan(print, cloth_of(print, yard, flaws), request)
+  expect plan.dropped > make(print, cloth_of(print, yard), request).dropped
 }
 
 test "five repeats can't supply any rosette" {
-  plan =
-    make(print_file.parse(night_garden), Request { ..usual, width: 12 * inch, length: 60 * inch })
+  print = print_file.parse(night_garden)
+  plan = make(print, Cloth { ..cloth_of(print, 60 * inch), width: 12 * inch }, usual)
   expect plan.layout.blocks.is_empty() and plan.dropped == usual.samples
 }
 
 // An inch has eight positions each way, and there's one angle.
 test "a small repeat's 64 rosettes are each dropped once" {
-  request = Request { ..usual, length: inch, samples: 100, angle_step: 360 }
-  expect make(print_file.parse("repeat 1x1"), request).dropped == 64
+  print = print_file.parse("repeat 1x1")
+  request = Request { ..usual, samples: 100, angle_step: 360 }
+  expect make(print, cloth_of(print, inch), request).dropped == 64
 }
 
 test "plain cloth makes one block, since any other would look the same" {
-  expect make(print_file.parse("repeat 6x6"), usual).layout.blocks.size == 1
+  print = print_file.parse("repeat 6x6")
+  expect make(print, cloth_of(print, 2 * yard), usual).layout.blocks.size == 1
 }
 
 test "angles are multiples of the step, all the way around" {
@@ -176,8 +171,8 @@ test "on any cloth, a block's cuts match, and no two share any area" (seed: u32)
     """)
 
   template = Template { size: :side(rng.between(inch, 5 * inch)), seam: rng.below(inch / 2) }
-  request = Request { ..usual, length: rng.between(yard, 2 * yard), template, samples: 8, seed }
-  layout = make(print, Request { ..request, blocks: 8 }).layout
+  request = Request { ..usual, template, blocks: 8, samples: 8, seed }
+  layout = make(print, cloth_of(print, rng.between(yard, 2 * yard)), request).layout
   expect not layout.blocks.is_empty()
 
   swatch = swatch_for(print, 1)
@@ -190,44 +185,4 @@ test "on any cloth, a block's cuts match, and no two share any area" (seed: u32)
   for i, a in cuts {
     for j in 0..=i { expect (shared_area(a, cuts[j]) > 1e-9) == (i == j) }
   }
-}
-
-fn stacked_plan(print: Print, blocks: Count) -> Plan {
-  cloth = Cloth { width: 12 * inch, length: 4 * yard, repeat: print.repeat }
-  cut_stack(print, Stack(Setup { cloth, strip_height: 4 * inch }, blocks), inch / 4)
-}
-
-fn tip_corners(plan: Plan) -> List<wedge.TipCorner> {
-  plan.layout.blocks.map(block => block.wedge.tip_corner())
-}
-
-test "each pile gets its best corner, given the corners that were chosen before it" {
-  print = print_file.parse(night_garden)
-  plan = stacked_plan(print, 16)
-  expect Set.of(tip_corners(plan)).size == 4
-
-  var earlier = List<Rosette>()
-  for index, block in plan.layout.blocks {
-    piece = block.piece(5)
-    expect plan.scores[index] == scores_after(earlier, rosette_of(print, piece))
-    for other in [piece.with_next_tip(), piece.with_next_tip().with_next_tip()] {
-      expect product(scores_after(earlier, rosette_of(print, other))) <= product(plan.scores[index])
-    }
-
-    earlier.push(rosette_of(print, piece))
-  }
-}
-
-test "a stack keeps its look-alikes, and a three-way tie goes to the top or the bottom" {
-  plan = stacked_plan(print_file.parse("repeat 6x6"), 5)
-  expect tip_corners(plan) == [:top, :bottom, :top, :bottom, :top]
-}
-
-test "on level stripes the left and right corners tie, so the right is never chosen" (seed: u32) {
-  var rng = random.new(seed), text = "repeat 2x5\n"
-  for color in ["red", "navy", "gold", "teal", "black", "pink", "olive", "plum"] {
-    text.add("rectangle {color} at 1,{rng.below(80)}/16 size 3x{rng.between(1, 8)}/16\n")
-  }
-
-  expect not tip_corners(stacked_plan(print_file.parse(text), 6)).has(:right)
 }

@@ -1,0 +1,79 @@
+// Plans a stack, in which every pile is sewn with its best corner in the middle.
+import parallel
+import ./knife_lines { Setup }
+import ./layout { Cloth, Count, Layout }
+import ./length { Extent, Length }
+import ./plan { Plan, Scores }
+import ./print { Print }
+import ./rosette { Rosette, swatch_for }
+import ./stack { Stack, any_corner_keeps_pile }
+import ./wedge { Template }
+
+// Equal merits can differ by a rounding, if their terms were added up in different orders.
+const tie_tolerance = 1e-9
+
+pub data Request { strip_height: Extent, seam: Length, blocks: Count }
+
+pub fn make(print: Print, cloth: Cloth, request: Request) -> Plan {
+  spec setup = Setup { cloth, strip_height: request.strip_height }
+
+  require cloth.repeat == print.repeat
+
+  claim result.layout.cloth == cloth
+  claim result.template.size == :height(request.strip_height)
+  claim result.template.seam == request.seam
+  claim every block in result.layout.blocks { block.wedge.template == result.template }
+
+  // It cuts just the stack that was asked for. A caller's proof needs to know that there is one.
+  claim Stack(setup, request.blocks) returns _
+  claim result.stack is some(cut)
+    and cut == Stack(setup, request.blocks)
+    and result.layout.blocks.size == cut.piles()
+    and every pile, block in result.layout.blocks { cut.has_pile(pile, block) }
+
+  Request { strip_height, seam, blocks } = request
+  stack = Stack(Setup { cloth, strip_height }, blocks)
+  template = Template { size: :height(strip_height), seam }
+  judged = judge_corners(print, stack, seam)
+  var layout = Layout(cloth), scores = List<Scores>(), sewn = List<Rosette>()
+  for pile in 0..stack.piles() {
+    invariant layout.blocks.size == pile
+    invariant every block in layout.blocks { block.wedge.template == template }
+
+    cuts = stack.cut_pile(pile, seam)
+    rosettes = judged[pile]
+    rivals = rosettes.map(rosette => scores_beside(sewn, rosette))
+    best = first_of_the_best(rivals)
+    chosen = cuts.choices()[best]
+    proof any_corner_keeps_pile(stack, pile, cuts, chosen)
+
+    if not layout.add(chosen) { panic("a stack has cuts that break the layout's rules") }
+    scores.push(rivals[best])
+    sewn.push(rosettes[best])
+  }
+
+  Plan { layout, template, scores, dropped: 0, stack }
+}
+
+// Returns the rosettes of each pile's three choices.
+fn judge_corners(print: Print, stack: Stack, seam: Length) -> List<List<Rosette>> {
+  swatch = swatch_for(print, 3 * stack.piles())
+  parallel.filled_by(stack.piles(), pile => {
+    stack.cut_pile(pile, seam).choices().map(block => Rosette(swatch, block.piece(0)))
+  })
+}
+
+fn scores_beside(sewn: [Rosette], rosette: Rosette) -> Scores {
+  var novelty = 1.0
+  for other in sewn { novelty = min(novelty, rosette.difference(other)) }
+  Scores { contrast: rosette.contrast, variety: rosette.variety, novelty }
+}
+
+fn first_of_the_best(rivals: [Scores]) -> Size {
+  var best = 0
+  for index, rival in rivals {
+    if rival.merit() > rivals[best].merit() * (1.0 + tie_tolerance) { best = index }
+  }
+
+  best
+}
