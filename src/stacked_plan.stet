@@ -1,12 +1,13 @@
 // Plans a stack, in which every pile is sewn with its best corner in the middle.
 import parallel
 import ./knife_lines { Setup }
-import ./layout { Cloth, Count, Layout }
+import ./layout { Block, Cloth, Count, Layout }
 import ./length { Extent, Length }
 import ./plan { Plan, Scores }
 import ./print { Print }
 import ./rosette { Rosette, swatch_for }
 import ./stack { Stack, any_corner_keeps_pile }
+import ./swatch { Swatch }
 import ./wedge { Template }
 
 // Equal merits can differ by a rounding, if their terms were added up in different orders.
@@ -34,33 +35,56 @@ pub fn make(print: Print, cloth: Cloth, request: Request) -> Plan {
   Request { strip_height, seam, blocks } = request
   stack = Stack(Setup { cloth, strip_height }, blocks)
   template = Template { size: :height(strip_height), seam }
-  judged = judge_corners(print, stack, seam)
   var layout = Layout(cloth), scores = List<Scores>(), sewn = List<Rosette>()
-  for pile in 0..stack.piles() {
+  for pile, choices in judge_piles(print, stack, seam) {
     invariant layout.blocks.size == pile
     invariant every block in layout.blocks { block.wedge.template == template }
 
-    cuts = stack.cut_pile(pile, seam)
-    rosettes = judged[pile]
-    rivals = rosettes.map(rosette => scores_beside(sewn, rosette))
+    rivals = choices.map(choice => scores_beside(sewn, choice.rosette))
     best = first_of_the_best(rivals)
-    chosen = cuts.choices()[best]
-    proof any_corner_keeps_pile(stack, pile, cuts, chosen)
+    if not layout.add(choices[best].block) {
+      panic("a stack has cuts that break the layout's rules")
+    }
 
-    if not layout.add(chosen) { panic("a stack has cuts that break the layout's rules") }
     scores.push(rivals[best])
-    sewn.push(rosettes[best])
+    sewn.push(choices[best].rosette)
   }
 
   Plan { layout, template, scores, dropped: 0, stack }
 }
 
-// Returns the rosettes of each pile's three choices.
-fn judge_corners(print: Print, stack: Stack, seam: Length) -> List<List<Rosette>> {
+// One way to sew a pile, and the rosette that it makes.
+data Choice { block: Block, rosette: Rosette }
+
+// Returns each pile's three choices. A rosette doesn't depend on the blocks before it, so they're
+// all made at once, on every core.
+fn judge_piles(print: Print, stack: Stack, seam: Length) -> List<List<Choice>> {
+  claim result.size == stack.piles()
+  claim every pile, choices in result {
+    every choice in choices { is_cut_from(stack, pile, seam, choice.block) }
+  }
+
   swatch = swatch_for(print, 3 * stack.piles())
-  parallel.filled_by(stack.piles(), pile => {
-    stack.cut_pile(pile, seam).choices().map(block => Rosette(swatch, block.piece(0)))
-  })
+  parallel.filled_by(stack.piles(), pile => judge_corners(swatch, stack, pile, seam))
+}
+
+fn judge_corners(swatch: Swatch, stack: Stack, pile: Size, seam: Length) -> List<Choice> {
+  claim every choice in result { is_cut_from(stack, pile, seam, choice.block) }
+
+  cuts = stack.cut_pile(pile, seam)
+  blocks = cuts.choices()
+  prove every block in blocks { stack.has_pile(pile, block) } by {
+    any_corner_keeps_pile(stack, pile, cuts, block)
+  }
+
+  blocks.map(block => Choice { block, rosette: Rosette(swatch, block.piece(0)) })
+}
+
+spec fn is_cut_from(stack: Stack, pile: Size, seam: Length, block: Block) -> Bool {
+  template = block.wedge.template
+  stack.has_pile(pile, block)
+    and template.size == :height(stack.setup.strip_height)
+    and template.seam == seam
 }
 
 fn scores_beside(sewn: [Rosette], rosette: Rosette) -> Scores {
