@@ -25,6 +25,8 @@ pub fn Setup.most_strips(self) -> Strips {
 // The first triangle takes two half sides, and each of the others one more.
 pub fn Setup.piles_across(self) -> Size { max(half_sides_in(@cloth.width, @strip_height) - 1, 0) }
 
+pub fn Setup.is_too_narrow(self) -> Bool { @piles_across() == 0 }
+
 // A half side is the height over √3.
 pub fn half_sides_in(width: Size, strip_height: Extent) -> Size {
   (3 * width * width).isqrt() / strip_height

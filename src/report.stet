@@ -55,23 +55,18 @@ pub fn shortfall(plan: Plan, wanted: Count) -> Text {
     return "no sampled rosette fits six times: try more --samples, more yards or a smaller size"
   }
 
-  advice = yards_to_buy(stacked, wanted)
-    else return "the cloth is too narrow for one triangle: try a smaller --height"
+  if stacked.setup.is_too_narrow() {
+    return "the cloth is too narrow for one triangle: try a smaller --height"
+  }
 
-  "{fitted}: {advice}"
-}
-
-// Returns none if no length would be enough, because the cloth is too narrow.
-fn yards_to_buy(stacked: Stack, wanted: Count) -> Text? {
-  flawed = try in_yards(yardage.need(stacked.setup, wanted))
-  sound = try in_yards(yardage.need(stacked.setup.without_flaws(), wanted))
-  advice = "it takes {flawed} to cut {wanted}"
+  flawed = in_yards(yardage.need(stacked.setup, wanted))
+  sound = in_yards(yardage.need(stacked.setup.without_flaws(), wanted))
+  advice = "{fitted}: it takes {flawed} to cut {wanted}"
   if sound == flawed { advice } else { "{advice} with these flaws, or {sound} without" }
 }
 
-fn in_yards(need: yardage.Need) -> Text? {
+fn in_yards(need: yardage.Need) -> Text {
   match need {
-    :wider_cloth => none
     :yards(yards) => if yards.length == length.yard { "1 yard" } else { "{yards} yards" }
     :more_than_longest => "over {length.longest / length.yard} yards"
   }

@@ -26,7 +26,7 @@ pub fn Stack.new(setup: Setup, wanted: Count) -> Stack {
 
   claim every fewer in 0..result.strips { piles_in(setup, fewer) < result.piles() }
 
-  if setup.piles_across() == 0 { return Stack { setup, strips: 0, places: [] } }
+  if setup.is_too_narrow() { return Stack { setup, strips: 0, places: [] } }
 
   strips = best_strips(setup, wanted, from: 1).strips
   places = usable_places(KnifeLines(setup, strips), setup.cloth.flaws, wanted)

@@ -204,6 +204,11 @@ fn Order.piles_from(self, length: Int) -> Int {
 
 test "the yards to buy are enough, and an eighth less isn't" (seed: u32) {
   order = Order { ..draw_order(seed, flaw_count: each(0, 5)), wanted: each(1, 12, 3_000) }
+  if order.setup().is_too_narrow() {
+    expect order.piles_from(longest) == 0
+    return
+  }
+
   match need(order.setup(), order.wanted) {
     :yards(yards) => {
       expect yards.length % 45_000 == 0
@@ -211,6 +216,5 @@ test "the yards to buy are enough, and an eighth less isn't" (seed: u32) {
       expect order.piles_from(yards.length - 45_000) < order.wanted
     }
     :more_than_longest => expect 0 < order.piles_from(longest) < order.wanted
-    :wider_cloth => expect order.piles_from(longest) == 0
   }
 }

@@ -9,14 +9,12 @@ import ./stack { Stack }
 
 const eighth_of_a_yard = length.yard / 8
 
-pub type Need = wider_cloth | yards(Yards) | more_than_longest
+pub type Need = yards(Yards) | more_than_longest
 
 // Returns what it would take for cloth of this width and repeat, with these flaws, to supply all of
-// the piles.
+// the piles. No length would help cloth that's too narrow, so a caller deals with that first.
 pub fn need(setup: Setup, wanted: Count) -> Need {
-  claim (result is :wider_cloth) == (setup.piles_across() == 0)
-
-  if setup.piles_across() == 0 { return :wider_cloth }
+  proved require not setup.is_too_narrow()
 
   strips = fewest_strips(setup.with_length(length.longest), wanted) else return :more_than_longest
   :yards(Yards { length: setup.length_used(strips).round_up(eighth_of_a_yard) })
@@ -30,13 +28,16 @@ pub proof fn need_is_exact(setup: Setup, wanted: Count, bought: Extent) {
   require 8 * bought % length.yard == 0
 
   claim if Stack(piece, wanted) returns stack {
+    if setup.is_too_narrow() { stack.piles() == 0 }
+  }
+
+  claim if not setup.is_too_narrow() and Stack(piece, wanted) returns stack {
     if need(setup, wanted) returns answer {
       match answer {
         :yards(told) => told.length > 0
           and 8 * told.length % length.yard == 0
           and (stack.piles() == wanted) == (bought >= told.length)
         :more_than_longest => stack.piles() < wanted
-        :wider_cloth => stack.piles() == 0
       }
     }
   }
