@@ -12,10 +12,10 @@ import ./plane { Vector }
 const ring_count = 6
 
 // A ring is looked at in batches of spots. The more colors it has, the more it takes to measure
-// their shares. A batch has two spots in each row.
+// their shares, so the batches double from 1 to 2 to 4. A batch has two spots in each row.
 const rows_per_batch = 256
 const spots_per_batch = 2 * rows_per_batch
-const colors_per_batch = 4
+const difficulty_per_batch = 4
 const max_batches = 4
 
 // However many batches a ring takes, its colors are counted out of the same number of parts.
@@ -93,6 +93,8 @@ fn ring_mix(swatch: Swatch, finished: Triangle, ring: Size) -> Mix {
   (right, left) = (in_inches(sides.second), in_inches(sides.third))
   var counts = List.filled(swatch.palette.size, 0), batches = 0, needed = 1
   while batches < needed {
+    invariant batches <= needed and max_batches % needed == 0
+
     for spot in ring_batches[ring][batches] {
       // Each spot's mirror image is looked at too, so that mirror-image cuts tie.
       counts[swatch.ink_at(tip + (right * spot.first + left * spot.second))] += 1
@@ -100,23 +102,31 @@ fn ring_mix(swatch: Swatch, finished: Triangle, ring: Size) -> Mix {
     }
 
     batches += 1
-    if batches == needed and color_count(counts) >= needed * colors_per_batch {
+    if batches == needed and difficulty(counts) >= needed * difficulty_per_batch {
       needed = min(2 * needed, max_batches)
     }
   }
 
   var mix = Map<Color, Int>()
   for ink, count in counts {
-    if count > 0 { mix[swatch.palette[ink]] = count * (max_batches / batches) }
+    if count > 0 { mix[swatch.palette[ink]] = count * parts_per_spot(batches) }
   }
 
   mix
 }
 
+// The division has to be exact, or a ring's colors wouldn't add up to `parts_per_ring`.
+fn parts_per_spot(batches: Size) -> Int {
+  proved require batches > 0 and max_batches % batches == 0
+
+  max_batches / batches
+}
+
 fn in_inches(point: Point) -> Vector { vec2(to_inches(point.x), to_inches(point.y)) }
 
-// Returns how many evenly mixed colors would be as hard to measure. A rare one counts for little.
-fn color_count(counts: [Int]) -> Int { counts.sum(count => count.isqrt()).pow(2) / counts.sum() }
+// How hard these counts' shares are to measure, on a scale where n evenly mixed colors score about
+// n. A count's error grows as its square root, so a rare color adds little.
+fn difficulty(counts: [Int]) -> Int { counts.sum(count => count.isqrt()).pow(2) / counts.sum() }
 
 // Distances in Oklab follow what the eye sees. From black to white is 1.
 fn oklab(color: Color) -> Vec3<F64> {

@@ -18,6 +18,11 @@ pub type Ink = Size
 // Part of the repeat: the ink that covers all of it, and the stamps that may cover some of that.
 data Patch { under: Ink, stamps: List<Size> }
 
+// A cell of one color holds its ink. Any other holds the palette's size plus the index of its
+// patch. A variant would be plainer, but twice the size, and a little slower: a run reads millions
+// of cells in no order, so they need to stay in the processor's cache.
+type Cell = u32
+
 pub type Swatch {
   pub readonly repeat: Repeat,
   pub readonly palette: List<Color>,
@@ -29,7 +34,7 @@ pub type Swatch {
   cells_per_inch: Vector,
   columns: Size,
   rows: Size,
-  cells: List<u32>,  // Row by row, an ink, or else the palette's size plus the index of a patch.
+  cells: List<Cell>,  // Row by row.
   patches: List<Patch> = [],
 }
 
