@@ -11,15 +11,8 @@ pub data Shape { figure: Figure, color: Color }
 // One repetition of a shape. `shape` is its index in the print, and `area` is where it lands.
 pub data Stamp { shape: Size, offset: Vector, area: Area }
 
-pub type Print {
-  pub readonly repeat: Repeat,
-  pub readonly ground: Color,
-  pub readonly shapes: List<Shape>,  // Later shapes cover earlier ones.
-}
-
-pub fn Print.new(repeat: Repeat, ground: Color, take shapes: List<Shape>) -> Print {
-  Print { repeat, ground, shapes }
-}
+// Later shapes cover earlier ones.
+pub data Print { repeat: Repeat, ground: Color, shapes: List<Shape> }
 
 // Returns every stamp that reaches into the top `depth` of the first column of repeats, in the
 // order that they're printed. That includes those which spill over from other repeats.

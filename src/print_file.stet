@@ -65,7 +65,7 @@ pub fn parse(text: Str) -> Print {
   }
 
   repeat = draft.repeat else fail InvalidPrint { line_number: 1, problem: :repeat_missing }
-  Print(repeat, draft.ground else colors.rgb(255, 255, 255), draft.shapes)
+  Print { repeat, ground: draft.ground else colors.rgb(255, 255, 255), shapes: draft.shapes }
 }
 
 type Draft { repeat: Repeat? = none, ground: Color? = none, shapes: List<Shape> = [] }

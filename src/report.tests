@@ -64,6 +64,7 @@ test "she's told the least to buy, of cloth with her flaws and of cloth without"
     blocks: wanted,
   }
 
-  short = stacked_plan.make(Print(repeat, colors.rgb(0, 0, 0), []), cloth, request)
+  print = Print { repeat, ground: colors.rgb(0, 0, 0), shapes: [] }
+  short = stacked_plan.make(print, cloth, request)
   expect shortfall(short, wanted).cut(':').1 == " it takes {flawed} to cut {wanted}{ending}"
 }

@@ -35,7 +35,8 @@ fn model_color(repeat: Repeat, dots: [Dot], point: Point) -> Color {
 
 test "a shape that runs off the repeat comes back on the other side, after any drop" {
   dot = Dot { x: 0, y: inch, radius: inch, color: colors.rgb(255, 0, 0) }
-  print = Print(Repeat { width: 6 * inch, height: 6 * inch, drop: 3 * inch }, white, [dot.shape()])
+  repeat = Repeat { width: 6 * inch, height: 6 * inch, drop: 3 * inch }
+  print = Print { repeat, ground: white, shapes: [dot.shape()] }
   swatch = Swatch(print, 10_000)
   expect swatch.color_at(Point { x: 55_000, y: 4 * inch }) == dot.color
   expect swatch.color_at(Point { x: 55_000, y: inch }) == white
@@ -52,7 +53,8 @@ test "colors match those of a cloth that's printed one shape at a time" (seed: u
     color: colors.rgb(u8(index), 0, 0),
   })
 
-  swatch = Swatch(Print(repeat, white, dots.map(dot => dot.shape())), rng.below(10_000))
+  print = Print { repeat, ground: white, shapes: dots.map(dot => dot.shape()) }
+  swatch = Swatch(print, rng.below(10_000))
   for _ in 0..20 {
     point = Point { x: rng.below(12 * inch), y: rng.below(12 * inch) }
     expect swatch.color_at(point) == model_color(repeat, dots, point)
