@@ -1,18 +1,43 @@
 # Kaleidoscopes from printed cloth
 
-Six identical triangles cut from a printed fabric make a kaleidoscope when they're sewn around a
-point. Describe your print, and this command finds a varied set of them that your cloth can supply.
+Cut six identical triangles from a printed fabric, sew them around a point, and you have a
+kaleidoscope quilt block. This program finds where to cut them. You describe your print and say how
+much cloth you have, and it chooses blocks that are bold and unlike each other, with no two cuts
+overlapping.
+
+- A **block** is a hexagon of six equilateral triangles. Each is a **cut**, and all six come from
+  the same place in the print's repeat.
+- A cut's **tip** is the corner that goes to the middle of the block.
+- A **rosette** is the picture that the six cuts make when they're sewn.
+- A **pile** is six matching triangles that you cut at once, through six stacked layers of cloth.
+
+## Planning your blocks
+
+Build the program with the Stet compiler, and then run it from this folder. This example plans
+blocks with 4-inch sides from 2 yards of a print that comes with it.
 
     stet build -o tmp/kaleidoscope
     tmp/kaleidoscope prints/night-garden.print tmp/garden --yards 2 --size 4
-    tmp/kaleidoscope prints/folk-stripe.print tmp/stripe --yards 1-1/2 --size 3 --angle-step 30
 
-It prints the corners of every cut, and saves two pictures in the folder that you name. Open them in
-a web browser.
+It prints a cutting list, with a line for each cut's three corners. The list begins like this:
+
+    12 blocks (72 cuts) from 42 in by 72 in of cloth.
+    Cut triangles 4.215 in tall. With 0.25 in seams, their sides finish at 4 in.
+    Corners are inches across,down from the cloth's top left. The tip comes first.
+
+    Block 1, turned 265°: contrast 40, variety 79, novelty 100
+              7.875,9    11.862,6.209   12.286,11.057
+             19.875,3    23.862,0.209    24.286,5.057
+
+It also saves two pictures in the folder that you name, which is tmp/garden here. Open them in a web
+browser.
 
 - **gallery.svg** shows each block as it will look when it's sewn.
-- **cutting-map.svg** shows the cloth between rulers, with each cut, its block's number, its sewing
-  line, and a dot on the corner that goes to the middle.
+- **cutting-map.svg** shows the cloth between rulers. Each cut has its block's number, its sewing
+  line, and a dot on its tip.
+
+To plan for your own cloth, describe its print in a text file, as the next section shows, and choose
+from these options.
 
 | Option | Meaning | Default |
 |-|-|-|
@@ -28,13 +53,15 @@ a web browser.
 | `--angle-step` | cuts are turned by multiples of this. 30 keeps one edge of each on the grain | 5 |
 | `--seed` | change it to get other blocks from the same cloth | 1 |
 
-It exits with 1 if no block fits, 2 for a mistake in the print or the options, and 3 if it can't
-write its output.
+The program exits with 1 if no block fits, 2 for a mistake in the print or the options, and 3 if it
+can't write its output.
 
 ## Describing a print
 
 Measure in inches, across and down from the top left corner of the usable cloth, right side up.
-Numbers can be written as `3.5`, `7/2` or `3-1/2`, and colors as CSS names or `#rrggbb`.
+Numbers can be written as `3.5`, `7/2` or `3-1/2`, and colors as CSS names or `#rrggbb`. Every
+measurement is rounded to 0.0001 inch, so on a repeat such as 1/3, cuts that are far apart can be
+slightly out of step.
 
     repeat 8x6 drop 3  // Each column starts 3 inches lower. Leave out the drop if there's none.
     ground ivory
@@ -53,50 +80,54 @@ a `turn`, in degrees clockwise.
 
 ## How blocks are chosen
 
-Each sampled rosette gets three scores out of 100:
+The program samples thousands of positions and angles in the repeat, and gives each one's rosette
+three scores out of 100. It looks at a rosette as six equally wide rings, which count equally.
 
-- **contrast:** how far apart its colors look, overall and from one ring to the next
-- **variety:** how many colors it has, and how evenly they're mixed
-- **novelty:** how much its rings differ from the most similar block that's already been chosen
+- **Contrast** is how far apart its colors look, overall and from one ring to the next.
+- **Variety** is how many colors it has, and how evenly they're mixed.
+- **Novelty** is how much its rings differ from the most similar block that's already been chosen.
 
-A rosette has six equally wide rings, which count equally. The scores are estimates, from 3,072
-scattered spots of the finished triangle, or up to four times as many if it has many colors. On
-stripes that repeat every 1/8 inch or more, with cuts up to 7 inches tall, they're within 10 of what
-the whole triangle would score, and on a bold print they're usually within 1 or 2. They can be
-farther off on finer prints or taller cuts, and novelty can if a ring has more than 32 colors.
+The rosette with the highest product of the three is cut next, near the top of the cloth. If the
+remaining cloth can't supply all six copies, it's dropped, and the next is tried. This favors good
+blocks, and doesn't find the most that could be packed in.
 
-The one with the highest product is cut next, near the top of the cloth. If the remaining cloth can't
-supply all six copies, it's dropped, and the next is tried. This favors good blocks, and doesn't
-find the most that could be packed in.
+The scores are estimates, from thousands of scattered spots. On stripes that repeat every 1/8 inch
+or more, with cuts up to 7 inches tall, they're within 10 of what the whole triangle would score,
+and on a bold print they're usually within 1 or 2. They can be farther off on finer prints or taller
+cuts, and novelty can be too if a ring has more than 32 colors.
 
 ## Stacking
 
+With `--stack`, you cut six matching layers from the top of the cloth, stack them, cut strips
+through the stack, and cut each strip into piles. Nothing is sampled.
+
     tmp/kaleidoscope prints/night-garden.print tmp/stack --yards 2 --height 3-3/4 --stack --blocks 24
 
-With `--stack`, you cut six matching layers from the top of the cloth, stack them, cut strips through
-the stack, and cut each strip into triangles. The list says where the layers and strips end, in place
-of every cut's corners, and the map outlines and numbers them.
+The list says where the layers and strips end, in place of every cut's corners, and the map outlines
+and numbers them.
 
 - **Layers** are the cloth's full width. Each of the first five has the fewest whole repeats that
   hold the strips, and the sixth ends with its last strip.
 - **Strips** are `--height` tall. There are the fewest that give `--blocks`. If the cloth falls
   short, there are the fewest that give the most blocks, and you're told the yards that would give
   them all, rounded up to an eighth.
-- **Triangles** start at a strip's left edge, pointing up, and then alternate. Each pile of six is a
-  block, even if it looks like another.
-- **The corner** that goes to the middle is the one with the highest product of the three scores. A
-  tie goes to the top or bottom, and then to the left. Beside each block, the gallery shows what its
-  other two corners would make, so you can overrule the choice without changing a cut.
+- **Triangles** start at a strip's left edge, pointing up, and then alternate. Each pile is a block,
+  even if it looks like another.
+- **The tip** is the corner with the highest product of the three scores. A tie goes to the top or
+  bottom, and then to the left. Beside each block, the gallery shows what its other two corners
+  would make, so you can overrule the choice without changing a cut.
 
-The time grows with the square of the number of blocks: about 1 second for 1,500, and 25 for 7,200.
+A stack of thousands of blocks is slow to plan, since each block is compared with all before it.
 
 ## Flaws
+
+Give one `--flaw` for each stain, snag, crease or missing corner, and the cuts will keep off it.
 
     tmp/kaleidoscope prints/night-garden.print tmp/garden --yards 2 --size 4 --flaw 3,10,2x1-1/2
 
 That flaw's top left corner is 3 inches across and 10 down from the cloth's, and it's 2 inches wide
-and 1-1/2 long. Give one `--flaw` for each stain, snag, crease or missing corner. They may overlap,
-or run off the cloth. A cut may touch a flaw, but takes in none of it, even in its seam allowance.
+and 1-1/2 long. Flaws may overlap, or run off the cloth. A cut may touch a flaw, but takes in none
+of it, even in its seam allowance.
 
 - **A sampled run** tries the same rosettes, and uses other copies of them.
 - **A stack** leaves out each pile that has a flaw in any layer. The other triangles keep their
@@ -109,70 +140,49 @@ or run off the cloth. A cut may touch a flaw, but takes in none of it, even in i
   word "Flaw" never covers another flaw, or a cut's dot or number. It's left out if it has no
   room.
 
-Flaws add little time. Even to find that 250 yards are all flaw, a stack of quarter-inch strips takes
-under 2 seconds.
+## What's proved, and what's only tested
 
-## What's proved, and what's tested
+A proved rule holds for every print and every choice of options. A tested one has held on many
+examples. The proofs are about the plan, which says where each cut lies.
 
-The proofs are about the plan, which says where each cut lies. Reading your options and your print,
-and turning the plan into the list and the pictures, are only tested. Measurements are rounded to
-0.0001 inch first, so on a repeat such as 1/3, cuts that are far apart can be slightly out of step.
+**These rules are proved.**
 
-It's proved, of any plan that the command writes:
-
-- It uses your width, length, repeat, flaws, size or height, and seam. It has no more blocks than
-  you asked for, and it's a stack if you asked for one.
-- Each block has exactly six cuts, and each is the same triangle slid across the cloth, never
-  mirrored.
-- Every cut has at least the whole seam allowance outside its sewing line, on all three sides.
-- A sampled block's angle is a multiple of `--angle-step`. That its cuts are really turned by that
-  angle, and so that 30 keeps an edge on the grain, is only tested.
+- The plan uses your cloth, repeat, flaws, triangle size and seam. It has no more blocks than you
+  asked for, and it's a stack if you asked for one.
+- Each block has exactly six cuts of the same triangle. None is mirrored, and each has its whole
+  seam allowance on all three sides.
+- A sampled block's angle is a multiple of `--angle-step`.
 - A stacked block has one cut in each layer, at the same place in each. That cut is exactly
-  `--height` tall, and lies wholly inside one strip.
+  `--height` tall, and lies inside one strip.
 
-Three more rules are checked on every run, and the program stops without saving if a block breaks
-one. It's proved that in a plan that passes the check:
+**These are checked on every run,** by a check that's proved. If a block broke one, the program
+would stop without saving.
 
 - A block's six cuts are whole repeats apart, so they match at every point.
-- Every cut lies on the cloth, and no two overlap, though they may touch.
-- No cut has any part of a flaw in it, even in its seam allowance.
+- Every cut lies on the cloth and has no part of a flaw in it. Cuts may touch, but never overlap.
 
-It's also proved that if you put another of a block's corners in the middle, those three rules still
-hold, and its cuts are still unmirrored and have their whole allowance.
+It's also proved that if you choose another corner as the tip, the cuts still meet those checks,
+aren't mirrored and have their allowance.
 
-Two rules of a stack are proved by the program's own count of the piles that some strips give:
+**These are proved by the program's own count of a stack's piles.** That the count is right, with
+just the triangles that fit and have no flaw, is only tested.
 
-- Asking for more blocks never gives you fewer. If it falls short, no number of strips that fits
-  would give more blocks, and fewer strips would never give as many.
-- Each number of yards that it works out is enough for its cloth, and an eighth less isn't.
+- Asking for more blocks never gives you fewer. If you get too few, no number of strips that fits
+  would give more. Fewer strips would never give as many.
+- The yards that it works out are enough, and an eighth less isn't.
 
-That it counts the piles correctly, fitting the triangles across your width and leaving out just the
-flawed ones, is only tested. So is the message that gives the yards with your flaws and without.
+**The rest is only tested.**
 
-The rest is only tested:
+- Your print and options are read correctly, and the list, the messages and the pictures show what
+  was planned. No line shows where a shape meets its own copy, and the word "Flaw" hides nothing.
+- The triangles are equilateral and measure what you asked for, and their allowance isn't too wide.
+  A sampled cut is really turned by its angle, so a step of 30 keeps an edge on the grain.
+- Six copies are found when there are six, even on tight cloth and in seconds, though a very fine
+  print may miss a tight fit. A flaw costs only the cuts that it's in.
+- The scores are as close as this page says, the best rosette or corner is chosen, and a stack's
+  layers, strips and triangles follow the rules above.
+- A folder never holds one plan's gallery and another's map, even after two runs at once, a power
+  loss or a failing disk.
 
-- **The triangles** are equilateral, their sewing lines measure `--size`, a sampled cut measures
-  `--height`, and the allowance isn't too wide.
-- **The search** finds six copies when there are six, against an exhaustive search and on cloth
-  that's trimmed to just hold six. It may miss a tight fit if a cut spans 128 repeats or more.
-  test/tight_cloth.py checks that it answers in seconds when the cloth is nearly enough.
-- **A flaw** costs only the cuts that it's in, against a search of a fine grid. The tests of the
-  search, the choice, the stack and the pictures all include flawed cloth. The last of them measure
-  each flaw on the map against its rulers, and test/flaw_labels.py checks that the word "Flaw" hides
-  nothing on maps of random, crowded flaws.
-- **The choice** of which rosettes to cut and to drop agrees with a plain model, and the scores agree
-  with worked examples. Their limit of 10 is tested on random stripes of up to 32 colors, against a
-  model that measures the whole triangle.
-- **A stack** has the layers, strips and triangles that a plain model cuts, its neighbors share their
-  knife lines, and each pile passes the check and gets its best corner. test/stacks.py follows the
-  list with a 60° ruler, and compares that with the map's cuts, layers and strips, and the gallery's
-  three choices.
-- **The pictures and the list** show the planned cuts. test/sampled.py runs the built program, reads
-  each cut off the map's own rulers, and measures the rules again. It checks that no block in the
-  gallery is mirrored, and that numbers, colors and scores match everywhere. In each run's first 12
-  blocks, it compares the print that's drawn with a separate model of the one that was described,
-  and with the listed variety and novelty. It reads the SVG itself, and uses no browser.
-- **No line shows** in either picture where a shape meets its own copy. test/seams.py looks at
-  Chromium's pixels, and is skipped if Chromium isn't installed.
-- **A folder** never holds one plan's gallery and another's map, after two runs at once, a kill, a
-  power loss or a failing disk.
+To check all of this, run `stet prove` and then `stet test --scripts`. The scripts need Python, and
+the one that looks for lines in the pictures is skipped without Chromium.
