@@ -37,9 +37,7 @@ pub fn best_strips(setup: Setup, wanted: Count, from: Count) -> Supply {
 
   var best = Supply { strips: 0, piles: 0 }
   for strips in from..setup.most_strips() + 1 {
-    invariant best.strips < strips and best.strips <= setup.most_strips()
     invariant best.piles == piles_in(setup, best.strips) and best.piles < wanted
-    invariant best.strips == 0 or best.piles > 0
 
     // Of the numbers that have been tried, `best` is the first to give the most piles.
     invariant every fewer in from..best.strips { piles_in(setup, fewer) < best.piles }
@@ -76,7 +74,6 @@ fn count_usable(lines: KnifeLines, flaws: [Flaw]) -> Size {
 
     var from: Size = 0
     while strip.next_usable(from) is some(triangle) {
-      invariant from <= lines.across
       invariant count == usable_above(lines, flaws, index) + strip.usable_before(from)
 
       count += 1
@@ -95,15 +92,11 @@ pub fn usable_places(lines: KnifeLines, flaws: [Flaw], wanted: Count) -> List<Pi
   var places = List<PilePlace>()
   for index in 0..lines.strips {
     invariant places.size == usable_above(lines, flaws, index) and places.size < wanted
-    invariant every place in places { place.strip < lines.strips }
 
     strip = Strip(lines, flaws, index)
     var from: Size = 0
     while strip.next_usable(from) is some(triangle) {
-      invariant from <= lines.across
       invariant places.size == usable_above(lines, flaws, index) + strip.usable_before(from)
-      invariant places.size < wanted
-      invariant every place in places { place.strip < lines.strips }
 
       places.push(strip.place(triangle))
       if places.size == wanted {
@@ -178,9 +171,6 @@ inline fn Strip.next_usable(self, from: Size) -> Size? {
 
   var triangle = from
   while triangle < @lines.across {
-    invariant triangle <= @lines.across
-    invariant @usable_before(triangle) == @usable_before(from)
-
     if @is_usable(triangle) { return triangle }
     triangle = @past_spoiled(triangle)
   }

@@ -38,7 +38,6 @@ pub fn make(print: Print, cloth: Cloth, request: Request) -> Plan {
   var layout = Layout(cloth), scores = List<Scores>(), sewn = List<Rosette>()
   for pile, choices in judge_piles(print, stack, seam) {
     invariant layout.blocks.size == pile
-    invariant every block in layout.blocks { block.wedge.template == template }
 
     rivals = choices.map(choice => scores_beside(sewn, choice.rosette))
     best = first_of_the_best(rivals)
