@@ -2,7 +2,7 @@
 // between the triangles of a strip. Flaws never move these lines.
 import ./geometry { Point, Triangle }
 import ./layout { Cloth, cuts_per_block }
-import ./length { Extent }
+import ./length { Extent, Length }
 import ./wedge
 
 pub const layers = cuts_per_block
@@ -30,6 +30,15 @@ pub fn Setup.is_too_narrow(self) -> Bool { @piles_across() == 0 }
 // A half side is the height over √3.
 pub fn half_sides_in(width: Size, strip_height: Extent) -> Size {
   (3 * width * width).isqrt() / strip_height
+}
+
+// Compares by squares, since a root and a division are slow, and a search asks this of every strip.
+pub fn spans_at_most(width: Length, half_sides: Size, strip_height: Extent) -> Bool {
+  claim result == (half_sides_in(width, strip_height) <= half_sides)
+
+  fall = (half_sides + 1) * strip_height
+  prove (3 * width * width < fall * fall) == ((3 * width * width).isqrt() < fall)
+  3 * width * width < fall * fall
 }
 
 // A layer has the fewest whole repeats that hold its strips.

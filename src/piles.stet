@@ -3,7 +3,7 @@ part proofs/counting
 
 import ./flaw { Flaw }
 import ./geometry { Triangle }
-import ./knife_lines { KnifeLines, PilePlace, Setup, Strips, half_sides_in, layers }
+import ./knife_lines { KnifeLines, PilePlace, Setup, Strips, half_sides_in, layers, spans_at_most }
 import ./layout { Count }
 import ./length { Extent }
 import ./wedge
@@ -189,7 +189,7 @@ fn Strip.past_spoiled(self, spoiled: Size) -> Size {
   next = spoiled + 1
   for flaw in @flaws {
     end = min(half_sides_in(flaw.bounds().right, @lines.strip_height), @lines.across)
-    if next < end and half_sides_in(flaw.across, @lines.strip_height) <= next {
+    if next < end and spans_at_most(flaw.across, next, @lines.strip_height) {
       proof tips_in_line_add_nothing(self, flaw, next, end)
       return end
     }
